@@ -1,0 +1,17 @@
+# Notes
+
+## Open questions
+- **Can a cost be a fraction?** The spec doesn't say. Costs are Ints, since floats drift as their
+  differences are added up, and then "beats the best cost" has no exact answer.
+- **Which move is taken when every move is forbidden?** The spec only allows one to be taken. It's
+  the one that would be free soonest, since the cheapest is often the way straight back.
+- **What if a change is banned again while it's still banned?** Each ban runs to its own end, so the
+  change is free once both have ended. A shorter ban never cuts a longer one short.
+
+## Rules that must always hold
+1. A forbidden move is taken only if it beats the best cost so far, or if every move is forbidden.
+2. Each ban ends on exactly the step it was set to end.
+3. The solution that I get back is the best one visited, so it's never worse than my start.
+4. The search takes the best move that's available, and never passes up a new best.
+5. The runners-up are the next best solutions visited, in order, with none listed twice.
+6. The trace tells what really happened: replaying its moves gives the same solutions and costs.
