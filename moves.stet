@@ -1,0 +1,147 @@
+// Chooses one step's move. Moves are judged as they're offered and only the leader is kept, so a
+// large neighborhood takes no memory.
+
+import ./bans { Bans }
+
+// A move, what it adds to the cost, and the features that it changes.
+pub data Offer<Move: Copy + Owned, Feature: Key + Copy + Owned> {
+  move: Move,
+  delta: Int,
+  adds: List<Feature>,
+  removes: List<Feature>,
+}
+
+// Why a move could be taken.
+pub type Reason =
+  // No ban applied to it.
+  | allowed
+  // It was forbidden, but it beat the best cost so far.
+  | beats_best
+  // Every move was forbidden, and this one would have been free soonest.
+  | all_forbidden
+
+// All that a move is judged by, apart from the move itself.
+internal data Situation<Feature: Key + Copy + Owned> {
+  step: Size,
+  cost: Int,
+  best_cost: Int,
+  bans: read Bans<Feature>,
+}
+
+// The lowest rank wins. `wait` is the number of steps until the move would be available.
+data Rank { wait: Int, delta: Int }
+
+fn Rank.beats(self, other: Rank) -> Bool {
+  if @wait != other.wait { @wait < other.wait } else { @delta < other.delta }
+}
+
+fn Situation.is_new_best(self, delta: Int) -> Bool { i128(@cost) + delta < @best_cost }
+
+fn Situation.rank(self, delta: Int, adds: [Feature], removes: [Feature]) -> Rank {
+  if @is_new_best(delta) { return Rank { wait: 0, delta } }
+  Rank { wait: @bans.free_from(adds, removes, @step) - @step, delta }
+}
+
+internal spec fn Situation.forbids<Feature: Key + Copy + Owned, Move: Copy + Owned>(
+  self,
+  offer: Offer<Move, Feature>,
+) -> Bool {
+  @bans.forbids(offer.adds, offer.removes, @step)
+}
+
+// What a problem offers its moves to.
+pub unique type Moves<Move: Copy + Owned, Feature: Key + Copy + Owned> {
+  internal readonly situation: Situation<Feature>,
+  leader: Leader<Move, Feature>? = none,
+  internal readonly offered: ProofOnly<List<Offer<Move, Feature>>> = proof_only([]),
+}
+  claim (@leader is none) == @offered.is_empty()
+  claim if @leader is some(leader) {
+    (any offer in @offered { identical(offer, leader.offer) })
+      and leader.rank
+        == @situation.rank(leader.offer.delta, leader.offer.adds, leader.offer.removes)
+      and every offer in @offered {
+        not @situation.rank(offer.delta, offer.adds, offer.removes).beats(leader.rank)
+      }
+  }
+
+data Leader<Move: Copy + Owned, Feature: Key + Copy + Owned> {
+  offer: Offer<Move, Feature>,
+  rank: Rank,
+}
+
+internal fn Moves.new(situation: Situation<Feature>) -> Moves<Move, Feature> { Moves { situation } }
+
+// Offers a move that would change the cost by `delta`, and add and remove these features. Of moves
+// that tie, the first to be offered wins.
+pub inline fn Moves.offer(
+  edit self,
+  move: Move,
+  delta: Int,
+  adds: [Feature] = [],
+  removes: [Feature] = [],
+) {
+  claim identical(@situation, old @situation)
+  claim identical(@offered, old @offered + [Offer { move, delta, adds, removes }])
+
+  // Most moves would lose even if nothing counted against them, so their features aren't looked up.
+  if @would_lead(Rank { wait: 0, delta }) {
+    rank = @situation.rank(delta, adds, removes)
+    if @would_lead(rank) {
+      @leader = Leader { offer: Offer { move, delta, adds, removes }, rank }
+    }
+  }
+
+  @offered = proof_only(@offered + [Offer { move, delta, adds, removes }])
+}
+
+fn Moves.would_lead(self, rank: Rank) -> Bool {
+  if @leader is some(leader) { rank.beats(leader.rank) } else { true }
+}
+
+internal data Choice<Move: Copy + Owned, Feature: Key + Copy + Owned> {
+  offer: Offer<Move, Feature>,
+  reason: Reason,
+}
+
+// Whether the rules let this be the choice among these offers. It doesn't mention ranks, so that a
+// mistake in them can't hide here.
+internal spec fn Choice.follows_rules(
+  self,
+  offers: [Offer<Move, Feature>],
+  situation: Situation<Feature>,
+) -> Bool {
+  spec beats_best = situation.cost + @offer.delta < situation.best_cost
+
+  (any offer in offers { identical(offer, @offer) })
+    and match @reason {
+      :allowed => not situation.forbids(@offer)
+      :beats_best => situation.forbids(@offer) and beats_best
+      :all_forbidden => not beats_best and every offer in offers { situation.forbids(offer) }
+    }
+    // No move that would be a new best is passed up for a dearer one.
+    and (every offer in offers {
+      if situation.cost + offer.delta < situation.best_cost { @offer.delta <= offer.delta }
+    })
+    // Nor is a move that's allowed.
+    and every offer in offers { situation.forbids(offer) or @offer.delta <= offer.delta }
+}
+
+// Returns the move to take, or none if none was offered.
+internal fn Moves.choice(self) -> Choice<Move, Feature>? {
+  claim (result is none) == @offered.is_empty()
+  claim if result is some(choice) { choice.follows_rules(@offered, @situation) }
+
+  Leader { offer, rank } = try @leader
+  is_forbidden =
+    @situation.bans.free_from(offer.adds, offer.removes, @situation.step) > @situation.step
+  reason: Reason = if not is_forbidden {
+    :allowed
+  } else if rank.wait == 0 {
+    :beats_best
+  } else {
+    :all_forbidden
+  }
+
+  Choice { offer, reason }
+}

@@ -1,0 +1,36 @@
+// It's step 3, the cost is 10 and the best so far is 5. Adding 1 is banned until step 9, and adding
+// 2 until step 6. Each move is a delta and the one feature that it adds, and is known by its
+// position.
+fn choose(offers: [(Int, Int)]) -> (Int, Reason)? {
+  var bans = Bans<Int>.new()
+  bans.forbid_undoing(added: [], removed: [1], end: 9)
+  bans.forbid_undoing(added: [], removed: [2], end: 6)
+  var moves = Moves<Int, Int>.new(Situation { step: 3, cost: 10, best_cost: 5, bans })
+  for position, (delta, feature) in offers { moves.offer(position, delta, adds: [feature]) }
+  moves.choice().map(choice => (choice.offer.move, choice.reason))
+}
+
+test "there's no choice without a move" { expect choose([]) is none }
+
+test "the cheapest move wins, even uphill, and the first of those that tie" {
+  expect choose([(7, 0), (3, 0), (3, 0), (4, 0)]) == (1, :allowed)
+}
+
+test "a forbidden move loses to any that's allowed" {
+  expect choose([(-4, 1), (100, 0), (-4, 2)]) == (1, :allowed)
+}
+
+test "a forbidden move wins if it beats the best cost, but not if it only equals it" {
+  expect choose([(-1, 0), (-6, 1)]) == (1, :beats_best)
+  expect choose([(-1, 0), (-5, 1)]) == (0, :allowed)
+  expect choose([(-7, 0), (-6, 1)]) == (0, :allowed)
+}
+
+test "if every move is forbidden, the cheapest of those that would be free soonest wins" {
+  expect choose([(-4, 1), (8, 2), (7, 2)]) == (2, :all_forbidden)
+}
+
+test "the largest and smallest deltas are compared exactly" {
+  expect choose([(Int.max_value(), 1), (Int.max_value(), 0)]) == (1, :allowed)
+  expect choose([(0, 0), (Int.min_value(), 1)]) == (1, :beats_best)
+}
