@@ -3,8 +3,10 @@
 ## Open questions
 - **Can a cost be a fraction?** The spec doesn't say. Costs are Ints, since floats drift as their
   differences are added up, and then "beats the best cost" has no exact answer.
+- **Is a move forbidden if it undoes only part of a recent move?** Yes, one banned change is enough.
 - **Which move is taken when every move is forbidden?** The spec only allows one to be taken. It's
-  the one that would be free soonest, since the cheapest is often the way straight back.
+  the cheapest one that makes some change that isn't banned, or else the one with the ban that ends
+  soonest. The cheapest of all is often the way straight back.
 - **What if a change is banned again while it's still banned?** Each ban runs to its own end, so the
   change is free once both have ended. A shorter ban never cuts a longer one short.
 

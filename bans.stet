@@ -25,16 +25,19 @@ internal spec fn Bans.forbids(self, adds: [Feature], removes: [Feature], step: I
     or (any feature in removes { step < @may_remove_from(feature) })
 }
 
-// Returns the first step, from `now` on, on which none of these changes is banned.
-internal fn Bans.free_from(self, adds: [Feature], removes: [Feature], now: Int) -> Int {
-  claim result >= now and not @forbids(adds, removes, result)
-  claim result == now or @forbids(adds, removes, result - 1)
-  claim (result > now) == @forbids(adds, removes, now)
+internal fn Bans.is_forbidden(self, adds: [Feature], removes: [Feature], step: Int) -> Bool {
+  claim result == @forbids(adds, removes, step)
 
-  var step = now
-  for feature in adds { step = max(step, @may_add_from(feature)) }
-  for feature in removes { step = max(step, @may_remove_from(feature)) }
-  step
+  adds.any(feature => step < @may_add_from(feature))
+    or removes.any(feature => step < @may_remove_from(feature))
+}
+
+// Returns the first step on which at least one of these changes is allowed.
+internal fn Bans.first_end(self, adds: [Feature], removes: [Feature]) -> Int {
+  var end = Int.max_value()
+  for feature in adds { end = min(end, @may_add_from(feature)) }
+  for feature in removes { end = min(end, @may_remove_from(feature)) }
+  end
 }
 
 // Forbids undoing any of these changes before the step `end`.

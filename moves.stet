@@ -17,7 +17,7 @@ pub type Reason =
   | allowed
   // It was forbidden, but it beat the best cost so far.
   | beats_best
-  // Every move was forbidden, and this one would have been free soonest.
+  // Every move was forbidden.
   | all_forbidden
 
 // All that a move is judged by, apart from the move itself.
@@ -28,18 +28,22 @@ internal data Situation<Feature: Key + Copy + Owned> {
   bans: read Bans<Feature>,
 }
 
-// The lowest rank wins. `wait` is the number of steps until the move would be available.
-data Rank { wait: Int, delta: Int }
-
-fn Rank.beats(self, other: Rank) -> Bool {
-  if @wait != other.wait { @wait < other.wait } else { @delta < other.delta }
+// Ranks are compared field by field, and the lowest wins.
+data Rank {
+  is_unavailable: Bool = false,
+  // For a move that's unavailable, the steps until it would do more than undo recent changes. If
+  // every move is forbidden, this is what keeps the search from going straight back.
+  wait: Int = 0,
+  delta: Int,
 }
+
+Rank is Ordered
 
 fn Situation.is_new_best(self, delta: Int) -> Bool { i128(@cost) + delta < @best_cost }
 
 fn Situation.rank(self, delta: Int, adds: [Feature], removes: [Feature]) -> Rank {
-  if @is_new_best(delta) { return Rank { wait: 0, delta } }
-  Rank { wait: @bans.free_from(adds, removes, @step) - @step, delta }
+  if @is_new_best(delta) or not @bans.is_forbidden(adds, removes, @step) { return Rank { delta } }
+  Rank { is_unavailable: true, wait: max(@bans.first_end(adds, removes), @step) - @step, delta }
 }
 
 internal spec fn Situation.forbids<Feature: Key + Copy + Owned, Move: Copy + Owned>(
@@ -61,7 +65,7 @@ pub unique type Moves<Move: Copy + Owned, Feature: Key + Copy + Owned> {
       and leader.rank
         == @situation.rank(leader.offer.delta, leader.offer.adds, leader.offer.removes)
       and every offer in @offered {
-        not @situation.rank(offer.delta, offer.adds, offer.removes).beats(leader.rank)
+        leader.rank <= @situation.rank(offer.delta, offer.adds, offer.removes)
       }
   }
 
@@ -85,7 +89,7 @@ pub inline fn Moves.offer(
   claim identical(@offered, old @offered + [Offer { move, delta, adds, removes }])
 
   // Most moves would lose even if nothing counted against them, so their features aren't looked up.
-  if @would_lead(Rank { wait: 0, delta }) {
+  if @would_lead(Rank { delta }) {
     rank = @situation.rank(delta, adds, removes)
     if @would_lead(rank) {
       @leader = Leader { offer: Offer { move, delta, adds, removes }, rank }
@@ -96,7 +100,7 @@ pub inline fn Moves.offer(
 }
 
 fn Moves.would_lead(self, rank: Rank) -> Bool {
-  if @leader is some(leader) { rank.beats(leader.rank) } else { true }
+  if @leader is some(leader) { rank < leader.rank } else { true }
 }
 
 internal data Choice<Move: Copy + Owned, Feature: Key + Copy + Owned> {
@@ -133,14 +137,12 @@ internal fn Moves.choice(self) -> Choice<Move, Feature>? {
   claim if result is some(choice) { choice.follows_rules(@offered, @situation) }
 
   Leader { offer, rank } = try @leader
-  is_forbidden =
-    @situation.bans.free_from(offer.adds, offer.removes, @situation.step) > @situation.step
-  reason: Reason = if not is_forbidden {
-    :allowed
-  } else if rank.wait == 0 {
+  reason: Reason = if rank.is_unavailable {
+    :all_forbidden
+  } else if @situation.bans.is_forbidden(offer.adds, offer.removes, @situation.step) {
     :beats_best
   } else {
-    :all_forbidden
+    :allowed
   }
 
   Choice { offer, reason }

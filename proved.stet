@@ -1,0 +1,27 @@
+// This file is only here for its proofs. A generic function is proved for the types that it's
+// given, so this gives the search a problem whose costs, moves and features can be anything at all.
+
+import ./tabu { Moves, Options, Problem, Search }
+
+pub data Edge { to: Size, delta: Int, adds: List<Int>, removes: List<Int> }
+pub data Graph { costs: List<Int>, edges: List<List<Edge>> }
+
+pub Graph is Problem {
+  Solution = Size
+  Move = Size
+  Feature = Int
+
+  fn cost(self, node: Size) -> Int { @costs[node] }
+
+  fn offer_moves(self, node: Size, edit moves: Moves<Size, Int>) {
+    for edge in @edges[node] { moves.offer(edge.to, edge.delta, edge.adds, edge.removes) }
+  }
+
+  fn apply(self, edit node: Size, to: Size) { node = to }
+}
+
+pub fn start(graph: Graph, node: Size, options: Options) -> Search<Graph> {
+  Search.new(graph, node, options)
+}
+
+pub fn step(edit search: Search<Graph>) { _ = search.step() }
