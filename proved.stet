@@ -1,7 +1,7 @@
 // This file is only here for its proofs. A generic function is proved for the types that it's
 // given, so this gives the search a problem whose costs, moves and features can be anything at all.
 
-import ./tabu { Moves, Options, Problem, Search }
+import ./tabu { Moves, Options, Outcome, Problem, improve }
 
 pub data Edge { to: Size, delta: Int, adds: List<Int>, removes: List<Int> }
 pub data Graph { costs: List<Int>, edges: List<List<Edge>> }
@@ -20,8 +20,6 @@ pub Graph is Problem {
   fn apply(self, edit node: Size, to: Size) { node = to }
 }
 
-pub fn start(graph: Graph, node: Size, options: Options) -> Search<Graph> {
-  Search.new(graph, node, options)
+pub fn search(graph: Graph, start: Size, max_steps: Size, options: Options) -> Outcome<Graph> {
+  improve(graph, start, max_steps, options)
 }
-
-pub fn step(edit search: Search<Graph>) { _ = search.step() }

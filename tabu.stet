@@ -28,6 +28,10 @@ pub trait Problem {
 pub data Options {
   // For how many steps a change can't be undone.
   tenure: Size = 7,
+  // Stops the search once the best cost is this or less.
+  target: Int? = none,
+  // The trace has an entry for each step, so a very long search may do without it.
+  keeps_trace: Bool = true,
 }
 
 // A solution, its cost, and the step that first reached it. The start is step 0.
@@ -46,6 +50,16 @@ pub data Step<Move: Copy + Owned, Feature: Key + Copy + Owned> {
   bans_end: Int,
 }
 
+// Why a search stopped.
+pub type Ending = out_of_steps | reached_target | no_moves
+
+pub data Outcome<P: Problem> {
+  best: Found<P.Solution>,
+  trace: List<Step<P.Move, P.Feature>>,
+  steps: Size,
+  ending: Ending,
+}
+
 // A mistake in a Problem. The search is left as it was before that step.
 pub type Error =
   // The move's delta takes the cost outside an Int's range.
@@ -59,7 +73,32 @@ Error is Shown {
   }
 }
 
-// A search in progress.
+// Searches from `start` for up to `max_steps` steps.
+pub fn improve<P: Problem>(
+  take problem: P,
+  take start: P.Solution,
+  max_steps: Size,
+  options: Options = Options {},
+) -> Outcome<P> fails Error {
+  claim if succeeds { result.best.cost <= (old problem).cost(old start) }
+  claim if succeeds {
+    every step in result.trace { result.best.cost <= step.cost }
+  }
+
+  claim if succeeds {
+    result.trace.size == if options.keeps_trace { result.steps } else { 0 }
+  }
+
+  claim if succeeds {
+    result.steps <= max_steps and (result.steps == max_steps or result.ending != :out_of_steps)
+  }
+
+  var search = Search.new(problem, start, options)
+  ending = search.run(max_steps)
+  Outcome { best: search.best, trace: search.trace, steps: search.steps, ending }
+}
+
+// A search in progress, for a caller who wants to watch it, pause it or stop it by the clock.
 pub type Search<P: Problem> {
   problem: P,
   options: Options,
@@ -68,6 +107,7 @@ pub type Search<P: Problem> {
   pub readonly cost: Int,
   pub readonly steps: Size,
   pub readonly best: Found<P.Solution>,
+  pub readonly trace: List<Step<P.Move, P.Feature>>,
 
   // For the claims: what was offered on the latest step, and each solution that was visited.
   offered: ProofOnly<List<Offer<P.Move, P.Feature>>>,
@@ -76,6 +116,8 @@ pub type Search<P: Problem> {
   // The best solution was visited, and nothing that was visited is cheaper.
   claim any found in @visited { identical(found, @best) }
   claim every found in @visited { @best.cost <= found.cost }
+  claim every step in @trace { @best.cost <= step.cost }
+  claim @trace.size == if @options.keeps_trace { @steps } else { 0 }
 
 pub fn Search.new(
   take problem: P,
@@ -95,9 +137,32 @@ pub fn Search.new(
     cost,
     steps: 0,
     best,
+    trace: [],
     offered: proof_only([]),
     visited: proof_only([best]),
   }
+}
+
+// Takes up to `max_steps` more steps. It can be called again, and carries on as if it hadn't
+// stopped.
+pub fn Search.run(edit self, max_steps: Size) -> Ending fails Error {
+  claim @best.cost <= old @best.cost and @options == old @options
+  claim @steps <= old @steps + max_steps
+  claim if succeeds and result == :out_of_steps { @steps == old @steps + max_steps }
+  claim if succeeds {
+    (result == :reached_target) == (@options.target is some(target) and @best.cost <= target)
+  }
+
+  for _ in 0..max_steps {
+    if @has_reached_target() { break }
+    if @step() is none { return :no_moves }
+  }
+
+  if @has_reached_target() { :reached_target } else { :out_of_steps }
+}
+
+fn Search.has_reached_target(self) -> Bool {
+  @options.target is some(target) and @best.cost <= target
 }
 
 // Takes one move and says why, or returns none if the problem offers no move.
@@ -109,6 +174,7 @@ pub fn Search.step(edit self) -> Step<P.Move, P.Feature>? fails Error {
     step.number == @steps == old @steps + 1
       and step.cost == @cost
       and identical(@visited, old @visited + [@here()])
+      and identical(@trace, if @options.keeps_trace { old @trace + [step] } else { old @trace })
   }
 
   // The move follows the rules, given the bans and the best cost from before the step.
@@ -148,7 +214,7 @@ pub fn Search.step(edit self) -> Step<P.Move, P.Feature>? fails Error {
 
   @offered = offered
   @visited = proof_only(@visited + [Found { solution: @current, cost, step: number }])
-  Step {
+  step = Step {
     number,
     move: offer.move,
     adds: offer.adds,
@@ -157,6 +223,9 @@ pub fn Search.step(edit self) -> Step<P.Move, P.Feature>? fails Error {
     cost,
     bans_end,
   }
+
+  if @options.keeps_trace { @trace.push(step) }
+  step
 }
 
 fn Search.situation(self) -> Situation<P.Feature> {
