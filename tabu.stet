@@ -32,6 +32,9 @@ pub data Options {
   target: Int? = none,
   // The trace has an entry for each step, so a very long search may do without it.
   keeps_trace: Bool = true,
+  // Checks the delta of each move that's taken, at the price of a copy of the solution and a call
+  // of `cost`. Without this, a wrong delta silently makes every later cost wrong.
+  checks_costs: Bool = true,
 }
 
 // A solution, its cost, and the step that first reached it. The start is step 0.
@@ -64,11 +67,14 @@ pub data Outcome<P: Problem> {
 pub type Error =
   // The move's delta takes the cost outside an Int's range.
   | cost_overflow(step: Size)
+  // The move's delta promised one cost, and the solution that it made has another.
+  | wrong_delta(step: Size, promised: Int, actual: Int)
 
 Error is Shown {
   fn text(self) -> Text {
     match self {
       :cost_overflow(step) => "the move at step {step} takes the cost outside an Int's range"
+      :wrong_delta(step, promised, actual) => "the move at step {step} should make the cost {promised} by its delta, but makes it {actual}"
     }
   }
 }
@@ -204,7 +210,16 @@ pub fn Search.step(edit self) -> Step<P.Move, P.Feature>? fails Error {
 
   number = @steps + 1
   cost = @cost.checked_add(offer.delta) else fail :cost_overflow(number)
-  @problem.apply(edit @current, offer.move)
+  if @options.checks_costs {
+    var next = @current
+    @problem.apply(edit next, offer.move)
+    actual = @problem.cost(next)
+    if actual != cost { fail :wrong_delta(number, cost, actual) }
+    @current = next
+  } else {
+    @problem.apply(edit @current, offer.move)
+  }
+
   @cost = cost
   @steps = number
   if cost < @best.cost { @best = Found { solution: @current, cost, step: number } }

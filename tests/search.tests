@@ -1,4 +1,4 @@
-import tabu { Options, Search, improve }
+import tabu { Error, Options, Search, improve }
 import ./problems { Counter, Hills, Switches }
 
 test "it climbs out of a dead end, where it would circle without bans" {
@@ -76,3 +76,20 @@ test "a search without a trace finds the same solution" {
   expect outcome.trace.is_empty() and outcome.steps == 7
   expect outcome.best == improve(hills, 1, 7).best
 }
+
+test "a wrong delta is refused, and changes nothing" {
+  var search = Search.new(Counter { change: 1, delta: -2 }, 10)
+  expect search.run(5) fails :wrong_delta(1, 8, 11)
+  expect (search.current, search.cost, search.best.cost, search.steps) == (10, 10, 10, 0)
+  expect search.trace.is_empty()
+}
+
+test "deltas are taken on trust if costs aren't checked" {
+  outcome = improve(Counter { change: 1, delta: -2 }, 10, 3, Options { checks_costs: false })
+  expect (outcome.best.solution, outcome.best.cost) == (13, 4)
+}
+
+expect "{Error.wrong_delta(1, 8, 11)}"
+  == "the move at step 1 should make the cost 8 by its delta, but makes it 11"
+
+expect "{Error.cost_overflow(2)}" == "the move at step 2 takes the cost outside an Int's range"
