@@ -5,6 +5,8 @@ pub module
 
 import ./bans { Bans }
 import ./moves as choosing { Choice, Offer, Situation }
+import ./states { States }
+import ./tenure { Tenure }
 
 pub type Moves<Move: Copy + Owned, Feature: Key + Copy + Owned> = choosing.Moves<Move, Feature>
 pub type Reason = choosing.Reason
@@ -26,8 +28,12 @@ pub trait Problem {
 }
 
 pub data Options {
-  // For how many steps a change can't be undone.
+  // For how many steps a change can't be undone, until states repeat.
   tenure: Size = 7,
+  // How many steps repeats may add to the tenure. With 0, it never changes.
+  max_extra_tenure: Size = 1000,
+  // The tenure shrinks again each time this many steps go by without a repeat.
+  relax_after: Size = 50,
   // Stops the search once the best cost is this or less.
   target: Int? = none,
   // The trace has an entry for each step, so a very long search may do without it.
@@ -49,6 +55,8 @@ pub data Step<Move: Copy + Owned, Feature: Key + Copy + Owned> {
   reason: Reason,
   // The cost after the move.
   cost: Int,
+  // The step that was last in the state that the move led to, if any was.
+  repeats: Size?,
   // The first step on which this move's bans no longer apply.
   bans_end: Int,
 }
@@ -109,6 +117,8 @@ pub type Search<P: Problem> {
   problem: P,
   options: Options,
   bans: Bans<P.Feature>,
+  tenure: Tenure,
+  states: States<P.Feature>,
   pub readonly current: P.Solution,
   pub readonly cost: Int,
   pub readonly steps: Size,
@@ -124,6 +134,7 @@ pub type Search<P: Problem> {
   claim every found in @visited { @best.cost <= found.cost }
   claim every step in @trace { @best.cost <= step.cost }
   claim @trace.size == if @options.keeps_trace { @steps } else { 0 }
+  claim @tenure.shortest == @options.tenure and @tenure.max_extra == @options.max_extra_tenure
 
 pub fn Search.new(
   take problem: P,
@@ -139,6 +150,8 @@ pub fn Search.new(
     problem,
     options,
     bans: Bans.new(),
+    tenure: Tenure.new(options.tenure, options.max_extra_tenure, options.relax_after),
+    states: States.new(cost),
     current: start,
     cost,
     steps: 0,
@@ -196,8 +209,18 @@ pub fn Search.step(edit self) -> Step<P.Move, P.Feature>? fails Error {
 
   // It sets its own bans, and moves the end of no other.
   claim if succeeds and result is some(step) {
-    step.bans_end == step.number + @options.tenure + 1
+    step.bans_end == step.number + @tenure.length() + 1
       and @bans.extends(old @bans, step.adds, step.removes, step.bans_end)
+  }
+
+  // Bans get longer when a state repeats, and only then.
+  claim if succeeds and result is some(step) {
+    if step.repeats is none {
+      @options.tenure <= @tenure.length() <= (old @tenure).length()
+    } else {
+      @tenure.length() > (old @tenure).length()
+        or @tenure.length() == @options.tenure + @options.max_extra_tenure
+    }
   }
 
   var moves = choosing.Moves<P.Move, P.Feature>.new(@situation())
@@ -224,7 +247,9 @@ pub fn Search.step(edit self) -> Step<P.Move, P.Feature>? fails Error {
   @steps = number
   if cost < @best.cost { @best = Found { solution: @current, cost, step: number } }
 
-  bans_end = number + @options.tenure + 1
+  repeats = @states.visit(offer.adds, offer.removes, cost, number)
+  @tenure.react(repeats is not none)
+  bans_end = number + @tenure.length() + 1
   @bans.forbid_undoing(offer.adds, offer.removes, bans_end)
 
   @offered = offered
@@ -236,6 +261,7 @@ pub fn Search.step(edit self) -> Step<P.Move, P.Feature>? fails Error {
     removes: offer.removes,
     reason,
     cost,
+    repeats,
     bans_end,
   }
 

@@ -8,7 +8,7 @@ test "it climbs out of a dead end, where it would circle without bans" {
   expect (outcome.best.solution, outcome.best.cost, outcome.best.step) == (4, 1, 5)
   expect outcome.ending == :out_of_steps
 
-  forgetful = improve(hills, 1, 4, Options { tenure: 0 })
+  forgetful = improve(hills, 1, 4, Options { tenure: 0, max_extra_tenure: 0 })
   expect forgetful.trace.map(step => step.cost) == [5, 3, 5, 3]
 }
 
@@ -93,3 +93,10 @@ expect "{Error.wrong_delta(1, 8, 11)}"
   == "the move at step 1 should make the cost 8 by its delta, but makes it 11"
 
 expect "{Error.cost_overflow(2)}" == "the move at step 2 takes the cost outside an Int's range"
+
+test "repeats lengthen the bans until the search gets out" {
+  outcome = improve(Hills { heights: [5, 3, 6, 9, 1, 4] }, 1, 5, Options { tenure: 0 })
+  expect outcome.trace.map(step => step.cost) == [5, 3, 6, 9, 1]
+  expect outcome.trace.map(step => step.repeats) == [none, 0, none, none, none]
+  expect outcome.trace.map(step => step.bans_end) == [2, 4, 5, 6, 7]
+}

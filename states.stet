@@ -1,0 +1,41 @@
+// Notices when the search comes back to a state, without keeping any solution.
+
+import splitmix
+
+// Two solutions are the same state if they have the same features and the same cost.
+//
+// The features are known by a fingerprint: each has a scrambled 64-bit number, which is added when
+// the feature is and subtracted when it's removed. The start's fingerprint is 0, so nobody has to
+// list its features.
+internal type States<Feature: Key + Copy + Owned> {
+  numbers: Map<Feature, u64>,
+  fingerprint: u64,
+  last_visits: Map<(u64, Int), Size>,
+}
+
+internal fn States.new(start_cost: Int) -> States<Feature> {
+  States { numbers: Map(), fingerprint: 0, last_visits: Map.of_pairs([((0, start_cost), 0)]) }
+}
+
+// Follows a move, and returns the step that was last in the state that it leads to, if any was.
+internal fn States.visit(
+  edit self,
+  added: [Feature],
+  removed: [Feature],
+  cost: Int,
+  step: Size,
+) -> Size? {
+  for feature in added { @fingerprint +%= number_of(edit @numbers, feature) }
+  for feature in removed { @fingerprint -%= number_of(edit @numbers, feature) }
+  @last_visits.put((@fingerprint, cost), step)
+}
+
+fn number_of<Feature: Key + Copy + Owned>(
+  edit numbers: Map<Feature, u64>,
+  feature: Feature,
+) -> u64 {
+  // This is SplitMix64's sequence. It would start at 0, which would leave no mark, so that's
+  // skipped.
+  unused = splitmix.mix(u64(numbers.size + 1) *% splitmix.increment)
+  numbers.get_or_insert(feature, unused)
+}

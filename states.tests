@@ -1,0 +1,32 @@
+test "a state is known by its features, whatever the way to it" {
+  var states = States<Char>.new(0)
+  expect states.visit(added: ['a'], removed: [], cost: 0, step: 1) is none
+  expect states.visit(added: ['b'], removed: ['z'], cost: 0, step: 2) is none
+  expect states.visit(added: [], removed: ['a'], cost: 0, step: 3) is none
+  expect states.visit(added: ['z', 'a'], removed: ['b'], cost: 0, step: 4) == 1
+  expect states.visit(added: [], removed: ['a'], cost: 0, step: 5) == 0
+  expect states.visit(added: ['a'], removed: [], cost: 0, step: 6) == 4
+}
+
+test "the same features at another cost are another state" {
+  var states = States<Char>.new(5)
+  expect states.visit(added: [], removed: [], cost: 6, step: 1) is none
+  expect states.visit(added: [], removed: [], cost: 5, step: 2) == 0
+}
+
+test "no two sets of 16 features are mistaken for each other" {
+  // A Gray code visits each set once, by changing one feature at a time.
+  var states = States<Int>.new(0)
+  for step in 1..1 << 16 {
+    before = (step - 1) ^ ((step - 1) >> 1)
+    after = step ^ (step >> 1)
+    changed = [before ^ after]
+    earlier = if after > before {
+      states.visit(changed, [], 0, step)
+    } else {
+      states.visit([], changed, 0, step)
+    }
+
+    expect earlier is none
+  }
+}

@@ -1,0 +1,17 @@
+// Returns the tenure after each step, where an "r" is a step that repeats a state.
+fn lengths(take tenure: Tenure, steps: Str) -> List<Int> {
+  var reacting = take tenure
+  steps.bytes.map(step => {
+    reacting.react(step == 'r')
+    reacting.length()
+  })
+}
+
+test "each repeat lengthens the tenure, up to the limit" {
+  expect lengths(Tenure.new(8, max_extra: 7, relax_after: 9), "rrrrrr") == [9, 10, 12, 14, 15, 15]
+}
+
+test "each calm spell shortens it, down to where it began" {
+  expect lengths(Tenure.new(3, max_extra: 9, relax_after: 2), "r.r......")
+    == [4, 4, 5, 5, 4, 4, 3, 3, 3]
+}
