@@ -10,7 +10,7 @@ import splitmix
 internal type States<Feature: Key + Copy + Owned> {
   numbers: Map<Feature, u64>,
   fingerprint: u64,
-  last_visits: Map<(u64, Int), Size>,
+  internal readonly last_visits: Map<(u64, Int), Size>,
 }
 
 internal fn States.new(start_cost: Int) -> States<Feature> {

@@ -5,10 +5,12 @@ pub module
 
 import ./bans { Bans }
 import ./moves as choosing { Choice, Offer, Situation }
+import ./pool { Pool }
 import ./states { States }
 import ./tenure { Tenure }
 
 pub type Moves<Move: Copy + Owned, Feature: Key + Copy + Owned> = choosing.Moves<Move, Feature>
+pub type Found<Solution: Copy + Owned> = pool.Found<Solution>
 pub type Reason = choosing.Reason
 
 // What you supply. A lower cost is better.
@@ -34,6 +36,7 @@ pub data Options {
   max_extra_tenure: Size = 1000,
   // The tenure shrinks again each time this many steps go by without a repeat.
   relax_after: Size = 50,
+  max_runners_up: Size = 10,
   // Stops the search once the best cost is this or less.
   target: Int? = none,
   // The trace has an entry for each step, so a very long search may do without it.
@@ -42,9 +45,6 @@ pub data Options {
   // of `cost`. Without this, a wrong delta silently makes every later cost wrong.
   checks_costs: Bool = true,
 }
-
-// A solution, its cost, and the step that first reached it. The start is step 0.
-pub data Found<Solution: Copy + Owned> { solution: Solution, cost: Int, step: Size }
 
 // One decision.
 pub data Step<Move: Copy + Owned, Feature: Key + Copy + Owned> {
@@ -66,6 +66,8 @@ pub type Ending = out_of_steps | reached_target | no_moves
 
 pub data Outcome<P: Problem> {
   best: Found<P.Solution>,
+  // The next cheapest states that were visited, cheapest first.
+  runners_up: List<Found<P.Solution>>,
   trace: List<Step<P.Move, P.Feature>>,
   steps: Size,
   ending: Ending,
@@ -100,6 +102,11 @@ pub fn improve<P: Problem>(
   }
 
   claim if succeeds {
+    pool.are_in_order(result.best, result.runners_up)
+      and result.runners_up.size <= options.max_runners_up
+  }
+
+  claim if succeeds {
     result.trace.size == if options.keeps_trace { result.steps } else { 0 }
   }
 
@@ -109,7 +116,13 @@ pub fn improve<P: Problem>(
 
   var search = Search.new(problem, start, options)
   ending = search.run(max_steps)
-  Outcome { best: search.best, trace: search.trace, steps: search.steps, ending }
+  Outcome {
+    best: search.best(),
+    runners_up: search.runners_up(),
+    trace: search.trace,
+    steps: search.steps,
+    ending,
+  }
 }
 
 // A search in progress, for a caller who wants to watch it, pause it or stop it by the clock.
@@ -119,10 +132,10 @@ pub type Search<P: Problem> {
   bans: Bans<P.Feature>,
   tenure: Tenure,
   states: States<P.Feature>,
+  pool: Pool<P.Solution>,
   pub readonly current: P.Solution,
   pub readonly cost: Int,
   pub readonly steps: Size,
-  pub readonly best: Found<P.Solution>,
   pub readonly trace: List<Step<P.Move, P.Feature>>,
 
   // For the claims: what was offered on the latest step, and each solution that was visited.
@@ -130,9 +143,11 @@ pub type Search<P: Problem> {
   visited: ProofOnly<List<Found<P.Solution>>>,
 }
   // The best solution was visited, and nothing that was visited is cheaper.
-  claim any found in @visited { identical(found, @best) }
-  claim every found in @visited { @best.cost <= found.cost }
-  claim every step in @trace { @best.cost <= step.cost }
+  claim any found in @visited { identical(found, @pool.best) }
+  claim every found in @visited { @pool.best.cost <= found.cost }
+  claim every step in @trace { @pool.best.cost <= step.cost }
+  claim every state, _ in @states.last_visits { @pool.best.cost <= state.1 }
+  claim @pool.max_runners_up == @options.max_runners_up
   claim @trace.size == if @options.keeps_trace { @steps } else { 0 }
   claim @tenure.shortest == @options.tenure and @tenure.max_extra == @options.max_extra_tenure
 
@@ -146,30 +161,42 @@ pub fn Search.new(
 
   cost = problem.cost(start)
   best = Found { solution: start, cost, step: 0 }
+  spec visited = [best]
   Search {
     problem,
     options,
     bans: Bans.new(),
     tenure: Tenure.new(options.tenure, options.max_extra_tenure, options.relax_after),
     states: States.new(cost),
+    pool: Pool.new(best, options.max_runners_up),
     current: start,
     cost,
     steps: 0,
-    best,
     trace: [],
     offered: proof_only([]),
-    visited: proof_only([best]),
+    visited: proof_only(visited),
   }
 }
+
+// The cheapest solution so far, or the first of them if several tie.
+pub fn Search.best(self) -> read Found<P.Solution> {
+  claim any found in @visited { identical(found, result) }
+  claim every found in @visited { result.cost <= found.cost }
+
+  @pool.best
+}
+
+// The next cheapest states so far, cheapest first.
+pub fn Search.runners_up(self) -> [Found<P.Solution>] { @pool.runners_up }
 
 // Takes up to `max_steps` more steps. It can be called again, and carries on as if it hadn't
 // stopped.
 pub fn Search.run(edit self, max_steps: Size) -> Ending fails Error {
-  claim @best.cost <= old @best.cost and @options == old @options
+  claim @pool.best.cost <= old @pool.best.cost and @options == old @options
   claim @steps <= old @steps + max_steps
   claim if succeeds and result == :out_of_steps { @steps == old @steps + max_steps }
   claim if succeeds {
-    (result == :reached_target) == (@options.target is some(target) and @best.cost <= target)
+    (result == :reached_target) == (@options.target is some(target) and @pool.best.cost <= target)
   }
 
   for _ in 0..max_steps {
@@ -181,7 +208,7 @@ pub fn Search.run(edit self, max_steps: Size) -> Ending fails Error {
 }
 
 fn Search.has_reached_target(self) -> Bool {
-  @options.target is some(target) and @best.cost <= target
+  @options.target is some(target) and @pool.best.cost <= target
 }
 
 // Takes one move and says why, or returns none if the problem offers no move.
@@ -245,9 +272,9 @@ pub fn Search.step(edit self) -> Step<P.Move, P.Feature>? fails Error {
 
   @cost = cost
   @steps = number
-  if cost < @best.cost { @best = Found { solution: @current, cost, step: number } }
 
   repeats = @states.visit(offer.adds, offer.removes, cost, number)
+  if repeats is none { @pool.add(@current, cost, number) }
   @tenure.react(repeats is not none)
   bans_end = number + @tenure.length() + 1
   @bans.forbid_undoing(offer.adds, offer.removes, bans_end)
@@ -270,7 +297,7 @@ pub fn Search.step(edit self) -> Step<P.Move, P.Feature>? fails Error {
 }
 
 fn Search.situation(self) -> Situation<P.Feature> {
-  Situation { step: @steps + 1, cost: @cost, best_cost: @best.cost, bans: @bans }
+  Situation { step: @steps + 1, cost: @cost, best_cost: @pool.best.cost, bans: @bans }
 }
 
 spec fn Search.here(self) -> Found<P.Solution> {

@@ -16,7 +16,7 @@ test "the start stays the best until something is cheaper" {
   var search = Search.new(Hills { heights: [2, 7, 2, 8] }, 0)
   _ = search.run(3)
   expect (search.current, search.cost) == (3, 8)
-  expect (search.best.solution, search.best.cost, search.best.step) == (0, 2, 0)
+  expect (search.best().solution, search.best().cost, search.best().step) == (0, 2, 0)
 }
 
 test "a ban lasts for exactly its tenure" {
@@ -45,7 +45,7 @@ test "there's no step without a move" {
   var search = Search.new(Hills { heights: [4] }, 0)
   expect search.step() is none
   expect search.run(5) == :no_moves
-  expect search.steps == 0 and search.best.cost == 4
+  expect search.steps == 0 and search.best().cost == 4
 }
 
 test "a cost that overflows is refused, and changes nothing" {
@@ -80,7 +80,7 @@ test "a search without a trace finds the same solution" {
 test "a wrong delta is refused, and changes nothing" {
   var search = Search.new(Counter { change: 1, delta: -2 }, 10)
   expect search.run(5) fails :wrong_delta(1, 8, 11)
-  expect (search.current, search.cost, search.best.cost, search.steps) == (10, 10, 10, 0)
+  expect (search.current, search.cost, search.best().cost, search.steps) == (10, 10, 10, 0)
   expect search.trace.is_empty()
 }
 
@@ -99,4 +99,14 @@ test "repeats lengthen the bans until the search gets out" {
   expect outcome.trace.map(step => step.cost) == [5, 3, 6, 9, 1]
   expect outcome.trace.map(step => step.repeats) == [none, 0, none, none, none]
   expect outcome.trace.map(step => step.bans_end) == [2, 4, 5, 6, 7]
+}
+
+test "the runners-up are the next cheapest, and one that's visited again is listed once" {
+  hills = Hills { heights: [3, 5, 6, 3, 1, 4] }
+  max_runners_up = each(0, 3, 10)
+  places = [0, 3, 5, 1, 2].first_items(max_runners_up)
+  outcome = improve(hills, 0, 40, Options { max_runners_up })
+  expect outcome.best.solution == 4
+  expect outcome.runners_up.map(found => found.solution) == places
+  expect outcome.runners_up.all(found => found.step == found.solution)
 }

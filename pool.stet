@@ -1,0 +1,44 @@
+// The cheapest solutions that a search has visited.
+
+// A solution, its cost, and the step that first reached it. The start is step 0.
+pub data Found<Solution: Copy + Owned> { solution: Solution, cost: Int, step: Size }
+
+// Of solutions that cost the same, the one that was found first ranks higher.
+internal type Pool<Solution: Copy + Owned> {
+  internal readonly best: Found<Solution>,
+  internal readonly runners_up: List<Found<Solution>>,
+  internal readonly max_runners_up: Size,
+}
+  claim @runners_up.size <= @max_runners_up
+  claim are_in_order(@best, @runners_up)
+
+internal spec fn are_in_order<Solution: Copy + Owned>(
+  best: Found<Solution>,
+  runners_up: [Found<Solution>],
+) -> Bool {
+  (every found in runners_up { best.cost <= found.cost }) and every i in 0..runners_up.size {
+    every j in 0..i { runners_up[j].cost <= runners_up[i].cost }
+  }
+}
+
+internal fn Pool.new(take start: Found<Solution>, max_runners_up: Size) -> Pool<Solution> {
+  Pool { best: start, runners_up: [], max_runners_up }
+}
+
+// Keeps a copy of a solution that's being visited for the first time, if it's cheap enough.
+internal fn Pool.add(edit self, solution: Solution, cost: Int, step: Size) {
+  claim identical(
+    @best,
+    if cost < old @best.cost { Found { solution, cost, step } } else { old @best },
+  )
+  claim @max_runners_up == old @max_runners_up
+
+  if cost < @best.cost {
+    @runners_up.insert(0, replace(edit @best, Found { solution, cost, step }))
+  } else {
+    at = @runners_up.partition_point(found => found.cost <= cost)
+    if at < @max_runners_up { @runners_up.insert(at, Found { solution, cost, step }) }
+  }
+
+  @runners_up.truncate(@max_runners_up)
+}
