@@ -2,6 +2,7 @@
 // large neighborhood takes no memory.
 
 import ./bans { Bans }
+import ./usage { Usage }
 
 // A move, what it adds to the cost, and the features that it changes.
 pub data Offer<Move: Copy + Owned, Feature: Key + Copy + Owned> {
@@ -26,6 +27,8 @@ internal data Situation<Feature: Key + Copy + Owned> {
   cost: Int,
   best_cost: Int,
   bans: read Bans<Feature>,
+  usage: read Usage<Feature>,
+  is_steering: Bool,
 }
 
 // Ranks are compared field by field, and the lowest wins.
@@ -34,6 +37,9 @@ data Rank {
   // For a move that's unavailable, the steps until it would do more than undo recent changes. If
   // every move is forbidden, this is what keeps the search from going straight back.
   wait: Int = 0,
+  // While steering, the use of the rarest feature that the move adds. Ranking by it, in place of
+  // adding a penalty to the delta, needs no weight that would depend on the scale of the costs.
+  use: Int = 0,
   delta: Int,
 }
 
@@ -42,8 +48,11 @@ Rank is Ordered
 fn Situation.is_new_best(self, delta: Int) -> Bool { i128(@cost) + delta < @best_cost }
 
 fn Situation.rank(self, delta: Int, adds: [Feature], removes: [Feature]) -> Rank {
-  if @is_new_best(delta) or not @bans.is_forbidden(adds, removes, @step) { return Rank { delta } }
-  Rank { is_unavailable: true, wait: max(@bans.first_end(adds, removes), @step) - @step, delta }
+  if @is_new_best(delta) { return Rank { delta } }
+  use = if @is_steering { @usage.rarest(adds) } else { 0 }
+  if not @bans.is_forbidden(adds, removes, @step) { return Rank { use, delta } }
+  wait = max(@bans.first_end(adds, removes), @step) - @step
+  Rank { is_unavailable: true, wait, use, delta }
 }
 
 internal spec fn Situation.forbids<Feature: Key + Copy + Owned, Move: Copy + Owned>(
@@ -127,8 +136,17 @@ internal spec fn Choice.follows_rules(
     and (every offer in offers {
       if situation.cost + offer.delta < situation.best_cost { @offer.delta <= offer.delta }
     })
-    // Nor is a move that's allowed.
-    and every offer in offers { situation.forbids(offer) or @offer.delta <= offer.delta }
+    // Nor is a move that's allowed, except for one with a rarer feature while steering.
+    and every offer in offers {
+      if not situation.forbids(offer) {
+        if situation.is_steering and not beats_best {
+          (situation.usage.rarest(@offer.adds), @offer.delta)
+            <= (situation.usage.rarest(offer.adds), offer.delta)
+        } else {
+          @offer.delta <= offer.delta
+        }
+      }
+    }
 }
 
 // Returns the move to take, or none if none was offered.

@@ -1,11 +1,18 @@
 // It's step 3, the cost is 10 and the best so far is 5. Adding 1 is banned until step 9, and adding
 // 2 until step 6. Each move is a delta and the one feature that it adds, and is known by its
 // position.
-fn choose(offers: [(Int, Int)]) -> (Int, Reason)? {
+fn choose(offers: [(Int, Int)], is_steering: Bool = false) -> (Int, Reason)? {
   var bans = Bans<Int>.new()
   bans.forbid_undoing(added: [], removed: [1], end: 9)
   bans.forbid_undoing(added: [], removed: [2], end: 6)
-  var moves = Moves<Int, Int>.new(Situation { step: 3, cost: 10, best_cost: 5, bans })
+
+  // Only features 3 and 4 have been used, for one step and two.
+  var usage = Usage<Int>.new()
+  usage.record(added: [], removed: [3], step: 1)
+  usage.record(added: [], removed: [4], step: 2)
+
+  situation = Situation { step: 3, cost: 10, best_cost: 5, bans, usage, is_steering }
+  var moves = Moves<Int, Int>.new(situation)
   for position, (delta, feature) in offers { moves.offer(position, delta, adds: [feature]) }
   moves.choice().map(choice => (choice.offer.move, choice.reason))
 }
@@ -33,4 +40,14 @@ test "if every move is forbidden, the cheapest of those that would be free soone
 test "the largest and smallest deltas are compared exactly" {
   expect choose([(Int.max_value(), 1), (Int.max_value(), 0)]) == (1, :allowed)
   expect choose([(0, 0), (Int.min_value(), 1)]) == (1, :beats_best)
+}
+
+test "while steering, the cheapest of the moves with the rarest feature wins" {
+  expect choose([(1, 4), (9, 3), (8, 3)], is_steering: true) == (2, :allowed)
+  expect choose([(1, 4), (9, 3), (8, 3)], is_steering: false) == (0, :allowed)
+}
+
+test "steering breaks no ban, and passes up no new best" {
+  expect choose([(0, 1), (9, 4)], is_steering: true) == (1, :allowed)
+  expect choose([(-5, 0), (-6, 4)], is_steering: true) == (1, :allowed)
 }

@@ -8,6 +8,7 @@ import ./moves as choosing { Choice, Offer, Situation }
 import ./pool { Pool }
 import ./states { States }
 import ./tenure { Tenure }
+import ./usage { Usage }
 
 pub type Moves<Move: Copy + Owned, Feature: Key + Copy + Owned> = choosing.Moves<Move, Feature>
 pub type Found<Solution: Copy + Owned> = pool.Found<Solution>
@@ -36,6 +37,11 @@ pub data Options {
   max_extra_tenure: Size = 1000,
   // The tenure shrinks again each time this many steps go by without a repeat.
   relax_after: Size = 50,
+  // Progress has stalled after this many steps without a new best. The search then steers toward
+  // rarely used features for `steering_steps` steps, and waits again. With 0 of those, it never
+  // does.
+  patience: Size = 100,
+  steering_steps: Size = 5,
   max_runners_up: Size = 10,
   // Stops the search once the best cost is this or less.
   target: Int? = none,
@@ -53,6 +59,8 @@ pub data Step<Move: Copy + Owned, Feature: Key + Copy + Owned> {
   adds: List<Feature>,
   removes: List<Feature>,
   reason: Reason,
+  // Whether progress had stalled, so that a rarely used feature counted for more than cost.
+  is_steering: Bool,
   // The cost after the move.
   cost: Int,
   // The step that was last in the state that the move led to, if any was.
@@ -132,6 +140,7 @@ pub type Search<P: Problem> {
   bans: Bans<P.Feature>,
   tenure: Tenure,
   states: States<P.Feature>,
+  usage: Usage<P.Feature>,
   pool: Pool<P.Solution>,
   pub readonly current: P.Solution,
   pub readonly cost: Int,
@@ -145,6 +154,7 @@ pub type Search<P: Problem> {
   // The best solution was visited, and nothing that was visited is cheaper.
   claim any found in @visited { identical(found, @pool.best) }
   claim every found in @visited { @pool.best.cost <= found.cost }
+  claim @pool.best.step <= @steps
   claim every step in @trace { @pool.best.cost <= step.cost }
   claim every state, _ in @states.last_visits { @pool.best.cost <= state.1 }
   claim @pool.max_runners_up == @options.max_runners_up
@@ -168,6 +178,7 @@ pub fn Search.new(
     bans: Bans.new(),
     tenure: Tenure.new(options.tenure, options.max_extra_tenure, options.relax_after),
     states: States.new(cost),
+    usage: Usage.new(),
     pool: Pool.new(best, options.max_runners_up),
     current: start,
     cost,
@@ -234,6 +245,12 @@ pub fn Search.step(edit self) -> Step<P.Move, P.Feature>? fails Error {
     }
   }
 
+  // It only steers once progress has stalled.
+  claim if succeeds and result is some(step) {
+    step.is_steering == (old self).situation().is_steering
+      and if step.is_steering { old @steps - old @pool.best.step >= @options.patience }
+  }
+
   // It sets its own bans, and moves the end of no other.
   claim if succeeds and result is some(step) {
     step.bans_end == step.number + @tenure.length() + 1
@@ -259,6 +276,7 @@ pub fn Search.step(edit self) -> Step<P.Move, P.Feature>? fails Error {
   }
 
   number = @steps + 1
+  is_steering = @is_steering()
   cost = @cost.checked_add(offer.delta) else fail :cost_overflow(number)
   if @options.checks_costs {
     var next = @current
@@ -273,6 +291,7 @@ pub fn Search.step(edit self) -> Step<P.Move, P.Feature>? fails Error {
   @cost = cost
   @steps = number
 
+  @usage.record(offer.adds, offer.removes, number)
   repeats = @states.visit(offer.adds, offer.removes, cost, number)
   if repeats is none { @pool.add(@current, cost, number) }
   @tenure.react(repeats is not none)
@@ -287,6 +306,7 @@ pub fn Search.step(edit self) -> Step<P.Move, P.Feature>? fails Error {
     adds: offer.adds,
     removes: offer.removes,
     reason,
+    is_steering,
     cost,
     repeats,
     bans_end,
@@ -297,7 +317,21 @@ pub fn Search.step(edit self) -> Step<P.Move, P.Feature>? fails Error {
 }
 
 fn Search.situation(self) -> Situation<P.Feature> {
-  Situation { step: @steps + 1, cost: @cost, best_cost: @pool.best.cost, bans: @bans }
+  Situation {
+    step: @steps + 1,
+    cost: @cost,
+    best_cost: @pool.best.cost,
+    bans: @bans,
+    usage: @usage,
+    is_steering: @is_steering(),
+  }
+}
+
+// Whether the next step steers.
+fn Search.is_steering(self) -> Bool {
+  if @options.steering_steps == 0 { return false }
+  steps_since_best = @steps - @pool.best.step
+  steps_since_best % (@options.patience + @options.steering_steps) >= @options.patience
 }
 
 spec fn Search.here(self) -> Found<P.Solution> {

@@ -110,3 +110,25 @@ test "the runners-up are the next cheapest, and one that's visited again is list
   expect outcome.runners_up.map(found => found.solution) == places
   expect outcome.runners_up.all(found => found.step == found.solution)
 }
+
+test "it steers in spells, and a new best starts the wait again" {
+  hills = Hills { heights: [5, 6, 7, 8, 1] + List.filled(20, 9) }
+  outcome = improve(hills, 0, 14, Options { patience: 3, steering_steps: 2 })
+  expect outcome.best.step == 4
+  expect outcome.trace.filter(step => step.is_steering).map(step => step.number)
+    == [4, 8, 9, 13, 14]
+}
+
+test "steering finds what's behind a feature that's never worth adding" {
+  // Switches 4 and 5 are dear alone, but best of all together. The others cost 1 each.
+  costs = List.filled_by(64, bits => match bits >> 4 {
+    0 => (bits & 1) + ((bits >> 1) & 1) + ((bits >> 2) & 1) + ((bits >> 3) & 1)
+    3 => -10
+    else => 100
+  })
+
+  switches = Switches { count: 6, costs }
+  options = Options { tenure: 1, max_extra_tenure: 0 }
+  expect improve(switches, 0, 300, options).best.cost == -10
+  expect improve(switches, 0, 300, Options { ..options, steering_steps: 0 }).best.cost == 0
+}
