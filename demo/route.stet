@@ -14,6 +14,11 @@ pub fn Town.scattered(stop_count: Size, seed: Int) -> Town {
   Town { meters }
 }
 
+// The distance from each stop of a route to the next.
+fn Town.legs(self, route: [Int]) -> List<Int> {
+  List.filled_by(route.size, at => @meters[route[at]][route[(at + 1) % route.size]])
+}
+
 // Reverses the part of the route from one position to another, including both.
 pub data Reversal { first: Int, last: Int }
 
@@ -27,22 +32,21 @@ pub Town is Problem {
   Move = Reversal
   Feature = Road
 
-  fn cost(self, route: List<Int>) -> Int {
-    var total = 0
-    for at, stop in route { total += @meters[stop][route[(at + 1) % route.size]] }
-    total
-  }
+  fn cost(self, route: List<Int>) -> Int { @legs(route).sum() }
 
   // A reversal turns "a b … c d" into "a c … b d", so it only changes two roads.
   fn offer_moves(self, route: List<Int>, edit moves: Moves<Reversal, Road>) {
+    legs = @legs(route)
     for first in 1..route.size {
       (a, b) = (route[first - 1], route[first])
+      from_a = @meters[a]
+      from_b = @meters[b]
       for last in first + 1..route.size {
         (c, d) = (route[last], route[if last + 1 == route.size { 0 } else { last + 1 }])
         if d == a { continue }  // That would be the same round, driven backward.
         moves.offer(
           Reversal { first, last },
-          delta: @meters[a][c] + @meters[b][d] - @meters[a][b] - @meters[c][d],
+          delta: from_a[c] + from_b[d] - legs[first - 1] - legs[last],
           adds: [road(a, c), road(b, d)],
           removes: [road(a, b), road(c, d)],
         )
