@@ -96,9 +96,9 @@ pub inline fn Moves.offer(
 ) {
   claim identical(@situation, old @situation)
   claim identical(@offered, old @offered + [Offer { move, delta, adds, removes }])
+  claim (old self).could_win(delta) or identical(@leader, old @leader)
 
-  // Most moves would lose even if nothing counted against them, so their features aren't looked up.
-  if @would_lead(Rank { delta }) {
+  if @could_win(delta) {
     rank = @situation.rank(delta, adds, removes)
     if @would_lead(rank) {
       @leader = Leader { offer: Offer { move, delta, adds, removes }, rank }
@@ -106,6 +106,15 @@ pub inline fn Moves.offer(
   }
 
   @offered = proof_only(@offered + [Offer { move, delta, adds, removes }])
+}
+
+// Returns false if a move with this delta would lose to one that's already been offered, whatever
+// its features. Most moves would, so a hot loop can skip them without working their features out.
+pub inline fn Moves.could_win(self, delta: Int) -> Bool {
+  claim result
+    or (@leader is some(leader) and not leader.rank.is_unavailable and leader.rank.delta <= delta)
+
+  @would_lead(Rank { delta })
 }
 
 fn Moves.would_lead(self, rank: Rank) -> Bool {

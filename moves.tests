@@ -51,3 +51,15 @@ test "steering breaks no ban, and passes up no new best" {
   expect choose([(0, 1), (9, 4)], is_steering: true) == (1, :allowed)
   expect choose([(-5, 0), (-6, 4)], is_steering: true) == (1, :allowed)
 }
+
+test "a move can't win once an allowed one is as cheap" {
+  var bans = Bans<Int>.new()
+  bans.forbid_undoing(added: [], removed: [1], end: 9)
+  usage = Usage<Int>.new()
+  situation = Situation { step: 3, cost: 10, best_cost: 5, bans, usage, is_steering: false }
+  var moves = Moves<Int, Int>.new(situation)
+  moves.offer(0, 0, adds: [1])
+  expect moves.could_win(100)
+  moves.offer(1, 4, adds: [2])
+  expect moves.could_win(3) and not moves.could_win(4)
+}

@@ -44,12 +44,12 @@ pub Town is Problem {
       for last in first + 1..route.size {
         (c, d) = (route[last], route[if last + 1 == route.size { 0 } else { last + 1 }])
         if d == a { continue }  // That would be the same round, driven backward.
-        moves.offer(
-          Reversal { first, last },
-          delta: from_a[c] + from_b[d] - legs[first - 1] - legs[last],
-          adds: [road(a, c), road(b, d)],
-          removes: [road(a, b), road(c, d)],
-        )
+        delta = from_a[c] + from_b[d] - legs[first - 1] - legs[last]
+        if not moves.could_win(delta) { continue }  // This only saves time.
+        moves.offer(Reversal { first, last }, delta, adds: [road(a, c), road(b, d)], removes: [
+          road(a, b),
+          road(c, d),
+        ])
       }
     }
   }

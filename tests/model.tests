@@ -7,7 +7,7 @@ import tabu { Found, Moves, Options, Problem, Reason, Step, improve }
 const feature_count = 6
 
 // A solution's bits are its features, and index its cost. A move flips the bits of a mask.
-data Landscape { costs: List<Int>, masks: List<List<Int>> }
+data Landscape { costs: List<Int>, masks: List<List<Int>>, skips_losers: Bool }
 
 fn features_of(bits: Int) -> List<Int> {
   List.filled_by(feature_count, at => at).filter(at => (bits >> at) & 1 == 1)
@@ -23,6 +23,7 @@ Landscape is Problem {
   fn offer_moves(self, bits: Int, edit moves: Moves<Int, Int>) {
     for mask in @masks[bits] {
       delta = @costs[bits ^ mask] - @costs[bits]
+      if @skips_losers and not moves.could_win(delta) { continue }
       moves.offer(mask, delta, features_of(mask & ~bits), features_of(mask & bits))
     }
   }
@@ -44,7 +45,7 @@ fn landscape(seed: Int) -> Landscape {
     })
   })
 
-  Landscape { costs, masks }
+  Landscape { costs, masks, skips_losers: rng.chance(0.5) }
 }
 
 data Ban { feature: Int, is_on_adding: Bool, end: Int }
