@@ -33,9 +33,9 @@ pub trait Problem {
 pub data Options {
   // For how many steps a change can't be undone, until states repeat.
   tenure: Size = 7,
-  // How many steps repeats may add to the tenure. With 0, it never changes.
+  // Each repeat adds a step to the tenure, up to this many. With 0, it never changes.
   max_extra_tenure: Size = 1000,
-  // The tenure shrinks again each time this many steps go by without a repeat.
+  // The tenure shrinks by about a tenth each time this many steps go by without a repeat.
   relax_after: Size = 50,
   // Progress has stalled after this many steps without a new best. The search then steers toward
   // rarely used features for `steering_steps` steps, and waits again. With 0 of those, it never

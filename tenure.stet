@@ -22,7 +22,8 @@ internal fn Tenure.length(self) -> Int {
   @shortest + @extra
 }
 
-// Adjusts the tenure after a step. It changes by about a tenth, so it soon reaches any scale.
+// Adjusts the tenure after a step. It grows by one and not by a share of itself, because repeats
+// come in long runs, and bans that overshoot push a large search far uphill.
 internal fn Tenure.react(edit self, is_repeat: Bool) {
   claim @shortest == old @shortest and @max_extra == old @max_extra
   claim if is_repeat {
@@ -31,12 +32,11 @@ internal fn Tenure.react(edit self, is_repeat: Bool) {
     @length() <= (old self).length()
   }
 
-  change = @length() / 10 + 1
   if is_repeat {
-    @extra = min(@extra + change, @max_extra)
+    @extra = min(@extra + 1, @max_extra)
     @calm_steps = 0
   } else if @calm_steps + 1 >= @relax_after {
-    @extra = max(@extra - change, 0)
+    @extra = max(@extra - @length() / 10 - 1, 0)
     @calm_steps = 0
   } else {
     @calm_steps += 1

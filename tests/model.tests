@@ -123,7 +123,7 @@ fn Model.step(edit self) -> Bool {
 
   @calm_steps = if repeats is none { @calm_steps + 1 } else { 0 }
   if repeats is not none {
-    @tenure = min(@tenure * 11 / 10 + 1, @options.tenure + @options.max_extra_tenure)
+    @tenure = min(@tenure + 1, @options.tenure + @options.max_extra_tenure)
   } else if @calm_steps % max(@options.relax_after, 1) == 0 {
     @tenure = max(@tenure - @tenure / 10 - 1, @options.tenure)
   }
