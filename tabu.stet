@@ -69,6 +69,21 @@ pub data Step<Move: Copy + Owned, Feature: Key + Copy + Owned> {
   bans_end: Int,
 }
 
+Step<Move: Copy + Owned + Shown, Feature: Key + Copy + Owned> is Shown {
+  fn text(self) -> Text {
+    var line = "step {@number}: {@move} makes the cost {@cost}"
+    match @reason {
+      :allowed => {}
+      :beats_best => line.add(", forbidden but a new best")
+      :all_forbidden => line.add(", forbidden like every other move")
+    }
+
+    if @is_steering { line.add(", while steering") }
+    if @repeats is some(earlier) { line.add(", repeats step {earlier}") }
+    line + ", can be undone from step {@bans_end}"
+  }
+}
+
 // Why a search stopped.
 pub type Ending = out_of_steps | reached_target | no_moves
 

@@ -33,6 +33,7 @@ test "a forbidden move is taken when it beats the best cost, and not when it tie
   switches = Switches { count: 4, costs: [10, 8, 20, 6, 20, 20, last_cost, 5] + List.filled(8, 30) }
   last = improve(switches, 0, 4).trace[3]
   expect (last.move, last.reason) == if last_cost == 4 { (0, :beats_best) } else { (3, :allowed) }
+  expect "{last}".contains("forbidden but a new best") == (last_cost == 4)
 }
 
 test "when every move is forbidden, the oldest change is undone" {
@@ -131,4 +132,13 @@ test "steering finds what's behind a feature that's never worth adding" {
   options = Options { tenure: 1, max_extra_tenure: 0 }
   expect improve(switches, 0, 300, options).best.cost == -10
   expect improve(switches, 0, 300, Options { ..options, steering_steps: 0 }).best.cost == 0
+}
+
+test "a step prints as a line that explains it" {
+  options = Options { patience: 3 }
+  trace = improve(Switches { count: 2, costs: [0, 1, 9, 5] }, 0, 4, options).trace
+  expect "{trace[0]}" == "step 1: 0 makes the cost 1, can be undone from step 9"
+  expect "{trace[3]}"
+    == "step 4: 1 makes the cost 0, forbidden like every other move, "
+      + "while steering, repeats step 0, can be undone from step 13"
 }
