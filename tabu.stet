@@ -124,6 +124,12 @@ pub fn improve<P: Problem>(
     every step in result.trace { result.best.cost <= step.cost }
   }
 
+  // The best solution is the start, or has the cost that the trace gives for its step.
+  claim if succeeds and result.best.step == 0 { identical(result.best.solution, old start) }
+  claim if succeeds and result.best.step > 0 and options.keeps_trace {
+    result.trace.get(result.best.step - 1)?.cost == result.best.cost
+  }
+
   claim if succeeds {
     pool.are_in_order(result.best, result.runners_up)
       and result.runners_up.size <= options.max_runners_up
@@ -171,6 +177,9 @@ pub type Search<P: Problem> {
   claim every found in @visited { @pool.best.cost <= found.cost }
   claim @pool.best.step <= @steps
   claim every step in @trace { @pool.best.cost <= step.cost }
+  claim if @pool.best.step > 0 and @options.keeps_trace {
+    @trace.get(@pool.best.step - 1)?.cost == @pool.best.cost
+  }
   claim every state, _ in @states.last_visits { @pool.best.cost <= state.1 }
   claim @pool.max_runners_up == @options.max_runners_up
   claim @trace.size == if @options.keeps_trace { @steps } else { 0 }
@@ -219,6 +228,7 @@ pub fn Search.runners_up(self) -> [Found<P.Solution>] { @pool.runners_up }
 // stopped.
 pub fn Search.run(edit self, max_steps: Size) -> Ending fails Error {
   claim @pool.best.cost <= old @pool.best.cost and @options == old @options
+  claim identical(@pool.best, old @pool.best) or @pool.best.step > old @steps
   claim @steps <= old @steps + max_steps
   claim if succeeds and result == :out_of_steps { @steps == old @steps + max_steps }
   claim if succeeds {
@@ -226,6 +236,9 @@ pub fn Search.run(edit self, max_steps: Size) -> Ending fails Error {
   }
 
   for _ in 0..max_steps {
+    invariant @steps >= old @steps
+    invariant identical(@pool.best, old @pool.best) or @pool.best.step > old @steps
+
     if @has_reached_target() { break }
     if @step() is none { return :no_moves }
   }
@@ -240,6 +253,7 @@ fn Search.has_reached_target(self) -> Bool {
 // Takes one move and says why, or returns none if the problem offers no move.
 pub fn Search.step(edit self) -> Step<P.Move, P.Feature>? fails Error {
   claim if fails { identical(self, old self) }
+  claim identical(@pool.best, old @pool.best) or @pool.best.step == old @steps + 1
   claim if succeeds { (result is none) == @offered.is_empty() }
   claim if succeeds and result is none { identical(self, Search { ..old self, offered: @offered }) }
   claim if succeeds and result is some(step) {
@@ -247,6 +261,19 @@ pub fn Search.step(edit self) -> Step<P.Move, P.Feature>? fails Error {
       and step.cost == @cost
       and identical(@visited, old @visited + [@here()])
       and identical(@trace, if @options.keeps_trace { old @trace + [step] } else { old @trace })
+  }
+
+  // A forbidden move is taken only if it beats the best cost so far, or if every move is forbidden.
+  claim if succeeds and result is some(step) {
+    if (old @bans).forbids(step.adds, step.removes, step.number) {
+      (every found in old @visited { step.cost < found.cost })
+        or every offer in @offered { (old @bans).forbids(offer.adds, offer.removes, step.number) }
+    }
+  }
+
+  // Unless the caller opts out, the cost is the solution's own, and not just a sum of deltas.
+  claim if succeeds and result is not none and @options.checks_costs {
+    @cost == @problem.cost(@current)
   }
 
   // The move follows the rules, given the bans and the best cost from before the step.
@@ -332,6 +359,9 @@ pub fn Search.step(edit self) -> Step<P.Move, P.Feature>? fails Error {
 }
 
 fn Search.situation(self) -> Situation<P.Feature> {
+  claim result.step == @steps + 1 and result.cost == @cost and result.best_cost == @pool.best.cost
+  claim identical(result.bans, @bans) and identical(result.usage, @usage)
+
   Situation {
     step: @steps + 1,
     cost: @cost,
