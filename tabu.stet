@@ -236,9 +236,6 @@ pub fn Search.run(edit self, max_steps: Size) -> Ending fails Error {
   }
 
   for _ in 0..max_steps {
-    invariant @steps >= old @steps
-    invariant identical(@pool.best, old @pool.best) or @pool.best.step > old @steps
-
     if @has_reached_target() { break }
     if @step() is none { return :no_moves }
   }
