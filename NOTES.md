@@ -17,3 +17,13 @@
 4. The search takes the best move that's available, and never passes up a new best.
 5. The runners-up are the next best solutions visited, in order, with none listed twice.
 6. The trace tells what really happened: replaying its moves gives the same solutions and costs.
+
+## Other rules
+- A move that lists no features is never forbidden, and bans nothing.
+- While steering, a move that adds no feature comes after those that add one, unless it's a new best.
+- A feature that a move both adds and removes is banned both ways, and stays in the solution.
+- Of solutions that cost the same, the one that was visited first ranks higher.
+- The start can be a runner-up.
+- Coming back to a state counts as a repeat however long ago it was visited.
+- The bans of a step that repeats a state already have the longer tenure.
+- `improve` returns no outcome if a step fails. A `Search` keeps all that it had before that step.
