@@ -5,8 +5,8 @@
   differences are added up, and then "beats the best cost" has no exact answer.
 - **Is a move forbidden if it undoes only part of a recent move?** Yes, one banned change is enough.
 - **Which move is taken when every move is forbidden?** The spec only allows one to be taken. It's
-  the cheapest one that makes some change that isn't banned, or else the one with the ban that ends
-  soonest. The cheapest of all is often the way straight back.
+  the best one that leads to a new state, or else the one whose state was visited longest ago. Taking
+  the cheapest, or the one that's free soonest, can circle forever.
 - **What if a change is banned again while it's still banned?** Each ban runs to its own end, so the
   change is free once both have ended. A shorter ban never cuts a longer one short.
 

@@ -99,8 +99,8 @@ A move on step 10 with a tenure of 7 bans removing what it added, and adding wha
 1. the cheapest move, forbidden or not, if that beats the best cost so far;
 2. or else the cheapest move that's allowed. While steering, it's the allowed move that adds the
    feature which the solution has had for the fewest steps, and cost only settles ties;
-3. or, if every move is forbidden, the best of those that do more than undo recent changes. If none
-   does, it's the one with the ban that ends soonest.
+3. or, if every move is forbidden, the best of those that lead to a new state. If none does, it's the
+   one whose state was visited longest ago.
 
 Ties go to the move that was offered first, so the same input always gives the same search.
 

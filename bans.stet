@@ -32,14 +32,6 @@ internal fn Bans.is_forbidden(self, adds: [Feature], removes: [Feature], step: I
     or removes.any(feature => step < @may_remove_from(feature))
 }
 
-// Returns the first step on which at least one of these changes is allowed.
-internal fn Bans.first_end(self, adds: [Feature], removes: [Feature]) -> Int {
-  var end = Int.max_value()
-  for feature in adds { end = min(end, @may_add_from(feature)) }
-  for feature in removes { end = min(end, @may_remove_from(feature)) }
-  end
-}
-
 // Forbids undoing any of these changes before the step `end`.
 internal fn Bans.forbid_undoing(edit self, added: [Feature], removed: [Feature], end: Int) {
   claim @extends(old self, added, removed, end)

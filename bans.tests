@@ -18,7 +18,6 @@ test "a move waits for the last of the bans on it" {
   bans.forbid_undoing(added: [], removed: [2], end: 4)
   expect bans.is_forbidden(adds: [2, 3], removes: [1], step: 8)
   expect not bans.is_forbidden(adds: [2, 3], removes: [1], step: 9)
-  expect bans.first_end(adds: [2], removes: [1]) == 4
 }
 
 test "a shorter ban doesn't cut a longer one short" {

@@ -2,6 +2,7 @@
 // large neighborhood takes no memory.
 
 import ./bans { Bans }
+import ./states { States }
 import ./usage { Usage }
 
 // A move, what it adds to the cost, and the features that it changes.
@@ -27,16 +28,19 @@ internal data Situation<Feature: Key + Copy + Owned> {
   cost: Int,
   best_cost: Int,
   bans: read Bans<Feature>,
+  states: read States<Feature>,
   usage: read Usage<Feature>,
   is_steering: Bool,
 }
 
+const never_visited = -1
+
 // Ranks are compared field by field, and the lowest wins.
 data Rank {
   is_unavailable: Bool = false,
-  // For a move that's unavailable, the steps until it would do more than undo recent changes. If
-  // every move is forbidden, this is what keeps the search from going straight back.
-  wait: Int = 0,
+  // For a move that's unavailable, the step that was last in the state that it leads to, if any
+  // was. Longer bans can't break a circle once every move is forbidden, but this does.
+  last_visit: Int = never_visited,
   // While steering, the use of the rarest feature that the move adds. Ranking by it, in place of
   // adding a penalty to the delta, needs no weight that would depend on the scale of the costs.
   use: Int = 0,
@@ -51,8 +55,9 @@ fn Situation.rank(self, delta: Int, adds: [Feature], removes: [Feature]) -> Rank
   if @is_new_best(delta) { return Rank { delta } }
   use = if @is_steering { @usage.rarest(adds) } else { 0 }
   if not @bans.is_forbidden(adds, removes, @step) { return Rank { use, delta } }
-  wait = max(@bans.first_end(adds, removes), @step) - @step
-  Rank { is_unavailable: true, wait, use, delta }
+  cost = @cost.checked_add(delta) else return Rank { is_unavailable: true, use, delta }
+  last_visit = @states.last_visit_after(adds, removes, cost) else never_visited
+  Rank { is_unavailable: true, last_visit, use, delta }
 }
 
 internal spec fn Situation.forbids<Feature: Key + Copy + Owned, Move: Copy + Owned>(

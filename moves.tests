@@ -11,7 +11,12 @@ fn choose(offers: [(Int, Int)], is_steering: Bool = false) -> (Int, Reason)? {
   usage.record(added: [], removed: [3], step: 1)
   usage.record(added: [], removed: [4], step: 2)
 
-  situation = Situation { step: 3, cost: 10, best_cost: 5, bans, usage, is_steering }
+  // Adding 1 for -3 leads back to step 0, and adding 2 for -4 to step 1.
+  var states = States<Int>.new(7)
+  _ = states.visit(added: [2], removed: [1], cost: 6, step: 1)
+  _ = states.visit(added: [], removed: [2], cost: 10, step: 2)
+
+  situation = Situation { step: 3, cost: 10, best_cost: 5, bans, states, usage, is_steering }
   var moves = Moves<Int, Int>.new(situation)
   for position, (delta, feature) in offers { moves.offer(position, delta, adds: [feature]) }
   moves.choice().map(choice => (choice.offer.move, choice.reason))
@@ -33,8 +38,9 @@ test "a forbidden move wins if it beats the best cost, but not if it only equals
   expect choose([(-7, 0), (-6, 1)]) == (0, :allowed)
 }
 
-test "if every move is forbidden, the cheapest of those that would be free soonest wins" {
-  expect choose([(-4, 1), (8, 2), (7, 2)]) == (2, :all_forbidden)
+test "if every move is forbidden, the cheapest to a new state wins, or else the oldest state" {
+  expect choose([(-3, 1), (8, 2), (7, 2)]) == (2, :all_forbidden)
+  expect choose([(-4, 2), (-3, 1)]) == (1, :all_forbidden)
 }
 
 test "the largest and smallest deltas are compared exactly" {
@@ -55,8 +61,9 @@ test "steering breaks no ban, and passes up no new best" {
 test "a move can't win once an allowed one is as cheap" {
   var bans = Bans<Int>.new()
   bans.forbid_undoing(added: [], removed: [1], end: 9)
+  states = States<Int>.new(10)
   usage = Usage<Int>.new()
-  situation = Situation { step: 3, cost: 10, best_cost: 5, bans, usage, is_steering: false }
+  situation = Situation { step: 3, cost: 10, best_cost: 5, bans, states, usage, is_steering: false }
   var moves = Moves<Int, Int>.new(situation)
   moves.offer(0, 0, adds: [1])
   expect moves.could_win(100)

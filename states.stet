@@ -30,6 +30,15 @@ internal fn States.visit(
   @last_visits.put((@fingerprint, cost), step)
 }
 
+// Returns the step that was last in the state that a move would lead to, if any was.
+internal fn States.last_visit_after(self, adds: [Feature], removes: [Feature], cost: Int) -> Size? {
+  // A feature that has no number has never changed, so changing it leads somewhere new.
+  var fingerprint = @fingerprint
+  for feature in adds { fingerprint +%= try @numbers.get(feature) }
+  for feature in removes { fingerprint -%= try @numbers.get(feature) }
+  @last_visits.get((fingerprint, cost))
+}
+
 fn number_of<Feature: Key + Copy + Owned>(
   edit numbers: Map<Feature, u64>,
   feature: Feature,

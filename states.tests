@@ -30,3 +30,12 @@ test "no two sets of 16 features are mistaken for each other" {
     expect earlier is none
   }
 }
+
+test "it can tell where a move would lead without taking it" {
+  var states = States<Char>.new(5)
+  _ = states.visit(added: ['a'], removed: ['z'], cost: 6, step: 1)
+  expect states.last_visit_after(adds: ['z'], removes: ['a'], cost: 5) == 0
+  expect states.last_visit_after(adds: [], removes: [], cost: 6) == 1
+  expect states.last_visit_after(adds: [], removes: ['a'], cost: 5) is none
+  expect states.last_visit_after(adds: ['b'], removes: [], cost: 6) is none
+}

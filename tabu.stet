@@ -364,6 +364,7 @@ fn Search.situation(self) -> Situation<P.Feature> {
     cost: @cost,
     best_cost: @pool.best.cost,
     bans: @bans,
+    states: @states,
     usage: @usage,
     is_steering: @is_steering(),
   }

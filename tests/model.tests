@@ -72,15 +72,11 @@ fn Model.ranking(self) -> List<Found<Int>> {
   all.sorted_by(found => found.cost)
 }
 
-// For each change that a move makes, how many steps it's still banned for.
-fn Model.waits(self, mask: Int) -> List<Int> {
+fn Model.is_forbidden(self, mask: Int) -> Bool {
   step = @path.size
-  features_of(mask).map(feature => {
+  features_of(mask).any(feature => {
     is_adding = not features_of(@path[step - 1]).has(feature)
-    bans = @bans.filter(
-      ban => ban.feature == feature and ban.is_on_adding == is_adding and step < ban.end
-    )
-    bans.map(ban => ban.end - step).max() else 0
+    @bans.any(ban => ban.feature == feature and ban.is_on_adding == is_adding and step < ban.end)
   })
 }
 
@@ -96,7 +92,7 @@ fn Model.is_steering(self) -> Bool {
 fn Model.choose(self, bits: Int) -> (Int, Reason)? {
   masks = @problem.masks[bits]
   cheapest = try masks.min_by(mask => @problem.costs[bits ^ mask])
-  allowed = masks.filter(mask => @waits(mask).all(wait => wait == 0))
+  allowed = masks.filter(mask => not @is_forbidden(mask))
   if @problem.costs[bits ^ cheapest] < @ranking()[0].cost {
     return (cheapest, if allowed.has(cheapest) { :allowed } else { :beats_best })
   }
@@ -104,7 +100,11 @@ fn Model.choose(self, bits: Int) -> (Int, Reason)? {
   is_steering = @is_steering()
   mask = try (if allowed.is_empty() { masks } else { allowed }).min_by(
     mask => (
-      @waits(mask).min() else 0,
+      if allowed.is_empty() {
+        @path.find_last_where(earlier => earlier == bits ^ mask) else -1
+      } else {
+        0
+      },
       if is_steering { @rarest(features_of(mask & ~bits)) } else { 0 },
       @problem.costs[bits ^ mask],
     )

@@ -1,3 +1,4 @@
+import random
 import tabu { Error, Options, Search, improve }
 import ./problems { Counter, Hills, Switches }
 
@@ -36,7 +37,7 @@ test "a forbidden move is taken when it beats the best cost, and not when it tie
   expect "{last}".contains("forbidden but a new best") == (last_cost == 4)
 }
 
-test "when every move is forbidden, the oldest change is undone" {
+test "when every move is forbidden, it goes on to a new state" {
   outcome = improve(Switches { count: 2, costs: [0, 1, 9, 5] }, 0, 3)
   expect outcome.trace.map(step => (step.move, step.reason))
     == [(0, :allowed), (1, :allowed), (0, :all_forbidden)]
@@ -141,4 +142,23 @@ test "a step prints as a line that explains it" {
   expect "{trace[3]}"
     == "step 4: 1 makes the cost 0, forbidden like every other move, "
       + "while steering, repeats step 0, can be undone from step 13"
+}
+
+test "it doesn't circle when the bans outlast its features" {
+  // These are the gaps between two people's hours, as in the README. Always undoing the oldest
+  // change went round the same 12 states forever, and never found 0.
+  hours = [10, 9, 8, 7, 6, 4]
+  costs = List.filled_by(64, bits => {
+    (2 * List.filled_by(6, job => hours[job] * ((bits >> job) & 1)).sum() - 44).abs()
+  })
+
+  expect improve(Switches { count: 6, costs }, 0, 100).best.cost == 0
+}
+
+test "it reaches every state of a small problem, whatever the costs" (seed: Int, tenure: u8) {
+  var rng = random.new(seed)
+  count = 1 + rng.below(6)
+  costs = List.filled_by(1 << count, _ => rng.below(20))
+  outcome = improve(Switches { count, costs }, 0, 1000, Options { tenure, max_runners_up: 64 })
+  expect outcome.runners_up.size == costs.size - 1
 }
