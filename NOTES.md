@@ -17,6 +17,7 @@
 4. The search takes the best move that's available, and never passes up a new best.
 5. The runners-up are the next best solutions visited, in order, with none listed twice.
 6. The trace tells what really happened: replaying its moves gives the same solutions and costs.
+7. The search gets out of a circle, even when my problem is so small that every move is forbidden.
 
 ## Other rules
 - A move that lists no features is never forbidden, and bans nothing.

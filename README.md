@@ -117,8 +117,9 @@ Ties go to the move that was offered first, so the same input always gives the s
 | `checks_costs` | true | Checks each step's delta, with a copy of the solution and a call of `cost`. |
 
 Nearly all of the time goes on looking at moves. bench/ runs the demo's problem with 1,000 stops, or half
-a million moves a step, at about 10 ns a move. Memory grows with the steps
-and not with the moves: a million steps take about 200 MB with the trace.
+a million moves a step, at about 12 ns a move. With 30 stops, where far more of the moves are forbidden,
+it's about 60 ns. Memory grows with the steps and not with the moves: a million steps take about 200 MB
+with the trace.
 
 ## What's proved
 
@@ -140,9 +141,9 @@ and features are arbitrary Ints (proved.stet).
 **Checked as it runs:** that each visited solution really has the cost that its deltas add up to, unless
 you turn `checks_costs` off. The deltas of moves that aren't taken, and all features, are taken on trust.
 
-**Only tested,** mostly against a slow model that keeps every ban and solution: noticing repeats,
-counting each feature's use, when steering starts and stops, how the tenure shrinks, which move is
-taken when all are forbidden or several tie, that the runners-up are the next best with none twice, and
-that replaying the trace's moves gives the same solutions. States are compared by a 64-bit fingerprint
-and their cost, so there's a tiny chance that a new one is taken for a repeat and left out of the
-runners-up.
+**Only tested,** mostly against a slow model that keeps every ban and solution: that it gets out of
+circles (it reaches every state of small problems), noticing repeats, counting each feature's use,
+when steering starts and stops, how the tenure shrinks, which move is taken when all are forbidden
+or several tie, that the runners-up are the next best with none twice, and that replaying the
+trace's moves gives the same solutions. States are compared by a 64-bit fingerprint and their cost,
+so there's a tiny chance that a new one is taken for a repeat and left out of the runners-up.
