@@ -32,11 +32,18 @@ internal fn States.visit(
 
 // Returns the step that was last in the state that a move would lead to, if any was.
 internal fn States.last_visit_after(self, adds: [Feature], removes: [Feature], cost: Int) -> Size? {
-  // A feature that has no number has never changed, so changing it leads somewhere new.
   var fingerprint = @fingerprint
-  for feature in adds { fingerprint +%= try @numbers.get(feature) }
-  for feature in removes { fingerprint -%= try @numbers.get(feature) }
+  for feature in adds { fingerprint +%= try @number_in_move(feature, adds, removes) }
+  for feature in removes { fingerprint -%= try @number_in_move(feature, adds, removes) }
   @last_visits.get((fingerprint, cost))
+}
+
+// A feature that has no number has never changed, so changing it leads somewhere new, and this
+// returns none. But a move that removes it as often as it adds it doesn't change it.
+fn States.number_in_move(self, feature: Feature, adds: [Feature], removes: [Feature]) -> u64? {
+  if @numbers.get(feature) is some(number) { return number }
+  stays = adds.count(other => other == feature) == removes.count(other => other == feature)
+  if stays { 0 } else { none }
 }
 
 fn number_of<Feature: Key + Copy + Owned>(

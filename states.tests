@@ -39,3 +39,23 @@ test "it can tell where a move would lead without taking it" {
   expect states.last_visit_after(adds: [], removes: ['a'], cost: 5) is none
   expect states.last_visit_after(adds: ['b'], removes: [], cost: 6) is none
 }
+
+test "a feature that a move both adds and removes leads nowhere new, even if it has never changed" {
+  states = States<Char>.new(5)
+  expect states.last_visit_after(adds: ['k'], removes: ['k'], cost: 5) == 0
+  expect states.last_visit_after(adds: ['k', 'k'], removes: ['k', 'k'], cost: 5) == 0
+  expect states.last_visit_after(adds: ['k', 'k'], removes: ['k'], cost: 5) is none
+  expect states.last_visit_after(adds: ['k'], removes: ['k', 'z'], cost: 5) is none
+}
+
+type Color = red | green | blue
+type Colors = List<Color> where it.size <= 3
+
+test "looking ahead agrees with taking the move" (moves: List<(Colors, Colors, Bool)>) {
+  var states = States<Color>.new(0)
+  for at, (adds, removes, is_dear) in moves {
+    cost = if is_dear { 1 } else { 0 }
+    foreseen = states.last_visit_after(adds, removes, cost)
+    expect states.visit(adds, removes, cost, at + 1) == foreseen
+  }
+}

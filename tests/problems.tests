@@ -64,3 +64,24 @@ pub Counter is Problem {
 
   fn apply(self, edit number: Int, change: Int) { number += change }
 }
+
+// Places with a cost each, and one-way links between them that list their own features.
+pub data Network { costs: List<Int>, links: List<Link> }
+pub data Link { from: Int, to: Int, adds: List<Char> = [], removes: List<Char> = [] }
+
+pub Network is Problem {
+  Solution = Int
+  Move = Int
+  Feature = Char
+
+  fn cost(self, place: Int) -> Int { @costs[place] }
+
+  fn offer_moves(self, place: Int, edit moves: Moves<Int, Char>) {
+    for link in @links {
+      if link.from != place { continue }
+      moves.offer(link.to, @costs[link.to] - @costs[place], link.adds, link.removes)
+    }
+  }
+
+  fn apply(self, edit place: Int, to: Int) { place = to }
+}

@@ -1,6 +1,6 @@
 import random
 import tabu { Error, Options, Search, improve }
-import ./problems { Counter, Hills, Switches }
+import ./problems { Counter, Hills, Link, Network, Switches }
 
 test "it climbs out of a dead end, where it would circle without bans" {
   hills = Hills { heights: [5, 3, 6, 9, 1, 4] }
@@ -161,4 +161,15 @@ test "it reaches every state of a small problem, whatever the costs" (seed: Int,
   costs = List.filled_by(1 << count, _ => rng.below(20))
   outcome = improve(Switches { count, costs }, 0, 1000, Options { tenure, max_runners_up: 64 })
   expect outcome.runners_up.size == costs.size - 1
+}
+
+test "when every move is forbidden, a feature that stays doesn't make the way back look new" {
+  links: List<Link> = [
+    Link { from: 0, to: 1, adds: ['a'] },
+    Link { from: 1, to: 0, adds: ['k'], removes: ['a', 'k'] },
+    Link { from: 1, to: 2, adds: ['b'], removes: ['a'] },
+  ]
+
+  last = improve(Network { costs: [0, 1, 2], links }, 0, 2).trace[1]
+  expect (last.move, last.reason) == (2, :all_forbidden)
 }
