@@ -53,7 +53,7 @@ fn Situation.is_new_best(self, delta: Int) -> Bool { i128(@cost) + delta < @best
 
 fn Situation.rank(self, delta: Int, adds: [Feature], removes: [Feature]) -> Rank {
   if @is_new_best(delta) { return Rank { delta } }
-  use = if @is_steering { @usage.rarest(adds) } else { 0 }
+  use = if @is_steering { @usage.rarest(adds, removes, @step) } else { 0 }
   if not @bans.is_forbidden(adds, removes, @step) { return Rank { use, delta } }
   cost = @cost.checked_add(delta) else return Rank { is_unavailable: true, use, delta }
   last_visit = @states.last_visit_after(adds, removes, cost) else never_visited
@@ -154,8 +154,8 @@ internal spec fn Choice.follows_rules(
     and every offer in offers {
       if not situation.forbids(offer) {
         if situation.is_steering and not beats_best {
-          (situation.usage.rarest(@offer.adds), @offer.delta)
-            <= (situation.usage.rarest(offer.adds), offer.delta)
+          (situation.usage.rarest(@offer.adds, @offer.removes, situation.step), @offer.delta)
+            <= (situation.usage.rarest(offer.adds, offer.removes, situation.step), offer.delta)
         } else {
           @offer.delta <= offer.delta
         }

@@ -21,22 +21,24 @@ internal fn Usage.record(edit self, added: [Feature], removed: [Feature], step: 
   }
 }
 
-// For a feature that the solution doesn't have now, the number of steps that it has had it for.
-internal fn Usage.steps_with(self, feature: Feature) -> Size {
-  @features.get(feature)?.past_steps else 0
+// How many of the solutions before this step had the feature. One that no move has changed yet was
+// in all of them or in none, and only a move that removes it shows which.
+internal fn Usage.steps_with(self, feature: Feature, removes: [Feature], step: Size) -> Int {
+  use = @features.get(feature) else return if removes.has(feature) { step } else { 0 }
+  use.past_steps + step - (use.since else step)
 }
 
-// Returns the use of the rarest of these features. A move that adds none leads toward nothing, so
-// that counts as more than any feature's.
-internal fn Usage.rarest(self, adds: [Feature]) -> Int {
-  claim every feature in adds { result <= @steps_with(feature) }
+// Returns the use of the rarest feature that a move on this step adds. A move that adds none leads
+// toward nothing, so that counts as more than any feature's.
+internal fn Usage.rarest(self, adds: [Feature], removes: [Feature], step: Size) -> Int {
+  claim every feature in adds { result <= @steps_with(feature, removes, step) }
   claim if adds.is_empty() {
     result == Int.max_value()
   } else {
-    any feature in adds { result == @steps_with(feature) }
+    any feature in adds { result == @steps_with(feature, removes, step) }
   }
 
   var least = Int.max_value()
-  for feature in adds { least = min(least, @steps_with(feature)) }
+  for feature in adds { least = min(least, @steps_with(feature, removes, step)) }
   least
 }

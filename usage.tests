@@ -4,19 +4,26 @@ test "a feature's use adds up over its stays" {
   usage.record(added: [], removed: ['a'], step: 5)
   usage.record(added: ['a'], removed: [], step: 10)
   usage.record(added: [], removed: ['a'], step: 11)
-  expect usage.steps_with('a') == 4
+  expect usage.steps_with('a', removes: [], step: 20) == 4
 }
 
 test "a feature of the start has been used since step 0" {
   var usage = Usage<Char>.new()
   usage.record(added: [], removed: ['a'], step: 6)
-  expect usage.steps_with('a') == 6
-  expect usage.rarest(['a']) == 6 and usage.rarest(['a', 'b']) == 0
+  expect usage.steps_with('a', removes: [], step: 20) == 6
+  expect usage.rarest(['a'], [], 20) == 6 and usage.rarest(['a', 'b'], [], 20) == 0
 }
 
 test "a feature that a move removes and adds again stays in use" {
   var usage = Usage<Char>.new()
   usage.record(added: ['a'], removed: ['a'], step: 2)
   usage.record(added: [], removed: ['a'], step: 5)
-  expect usage.steps_with('a') == 5
+  expect usage.steps_with('a', removes: [], step: 20) == 5
+}
+
+test "the use of a feature that the solution still has includes its current stay" {
+  var usage = Usage<Char>.new()
+  usage.record(added: ['a'], removed: [], step: 2)
+  expect usage.rarest(adds: ['a'], removes: ['a'], step: 9) == 7
+  expect usage.rarest(adds: ['k'], removes: ['k'], step: 9) == 9
 }

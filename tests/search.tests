@@ -173,3 +173,17 @@ test "when every move is forbidden, a feature that stays doesn't make the way ba
   last = improve(Network { costs: [0, 1, 2], links }, 0, 2).trace[1]
   expect (last.move, last.reason) == (2, :all_forbidden)
 }
+
+test "steering doesn't take a feature that stays in the solution for a rare one" {
+  // Feature k is there from the start, or from step 1.
+  first_adds: List<Char> = each(['a'], ['a', 'k'])
+  links: List<Link> = [
+    Link { from: 0, to: 1, adds: first_adds },
+    Link { from: 1, to: 2, adds: ['k'], removes: ['k'] },
+    Link { from: 1, to: 3, adds: ['b'] },
+  ]
+
+  options = Options { tenure: 0, patience: 0 }
+  last = improve(Network { costs: [0, 1, 2, 3], links }, 0, 2, options).trace[1]
+  expect (last.move, last.is_steering) == (3, true)
+}
