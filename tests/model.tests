@@ -5,47 +5,60 @@ import random
 import tabu { Found, Moves, Options, Problem, Reason, Step, improve }
 
 const feature_count = 6
+const bit_count = feature_count + 1
 
-// A solution's bits are its features, and index its cost. A move flips the bits of a mask.
-data Landscape { costs: List<Int>, masks: List<List<Int>>, skips_losers: Bool }
+// A solution's bits index its cost. All but the top one are its features, so each solution has a
+// twin with the same features, which may or may not cost the same.
+data Landscape { costs: List<Int>, changes: List<List<Change>>, skips_losers: Bool }
+
+// A move flips some bits. It also both adds and removes the features that it keeps.
+data Change { flips: Int, keeps: Int }
+
+fn Change.adds(self, bits: Int) -> List<Int> { features_of((@flips & ~bits) | @keeps) }
+
+fn Change.removes(self, bits: Int) -> List<Int> { features_of((@flips & bits) | @keeps) }
 
 fn features_of(bits: Int) -> List<Int> {
   List.filled_by(feature_count, at => at).filter(at => (bits >> at) & 1 == 1)
 }
 
+fn Landscape.state(self, bits: Int) -> (Int, Int) { (bits % (1 << feature_count), @costs[bits]) }
+
 Landscape is Problem {
   Solution = Int
-  Move = Int
+  Move = Change
   Feature = Int
 
   fn cost(self, bits: Int) -> Int { @costs[bits] }
 
-  fn offer_moves(self, bits: Int, edit moves: Moves<Int, Int>) {
-    for mask in @masks[bits] {
-      delta = @costs[bits ^ mask] - @costs[bits]
+  fn offer_moves(self, bits: Int, edit moves: Moves<Change, Int>) {
+    for change in @changes[bits] {
+      delta = @costs[bits ^ change.flips] - @costs[bits]
       if @skips_losers and not moves.could_win(delta) { continue }
-      moves.offer(mask, delta, features_of(mask & ~bits), features_of(mask & bits))
+      moves.offer(change, delta, change.adds(bits), change.removes(bits))
     }
   }
 
-  fn apply(self, edit bits: Int, mask: Int) { bits ^= mask }
+  fn apply(self, edit bits: Int, change: Change) { bits ^= change.flips }
 }
 
-// Each solution has its own few moves, which change up to three features. Now and then it has none.
-fn landscape(seed: Int) -> Landscape {
+// Each solution has its own few moves, which flip up to three bits. Now and then it has none.
+fn landscape(seed: Int, reaches_twins: Bool, keeps_features: Bool) -> Landscape {
   var rng = random.new(seed)
   spread = 1 + rng.below(40)  // A small one makes many ties.
-  costs = List.filled_by(1 << feature_count, _ => rng.between(-spread, spread))
-  masks = List.filled_by(1 << feature_count, _ => {
+  costs = List.filled_by(1 << bit_count, _ => rng.between(-spread, spread))
+  flippable = if reaches_twins { bit_count } else { feature_count }
+  changes = List.filled_by(1 << bit_count, bits => {
     count = if rng.chance(0.005) { 0 } else { 1 + rng.below(7) }
     List.filled_by(count, _ => {
-      var mask = 0
-      for _ in 0..=rng.below(3) { mask ^= 1 << rng.below(feature_count) }
-      mask
+      var flips = 0
+      for _ in 0..=rng.below(3) { flips ^= 1 << rng.below(flippable) }
+      chosen = if keeps_features and rng.chance(0.4) { rng.below(1 << feature_count) } else { 0 }
+      Change { flips, keeps: chosen & bits & ~flips }
     })
   })
 
-  Landscape { costs, masks, skips_losers: rng.chance(0.5) }
+  Landscape { costs, changes, skips_losers: rng.chance(0.5) }
 }
 
 data Ban { feature: Int, is_on_adding: Bool, end: Int }
@@ -56,15 +69,15 @@ data Model {
   tenure: Int,
   path: List<Int>,  // The solution after each step, from step 0.
   bans: List<Ban> = [],
-  trace: List<Step<Int, Int>> = [],
+  trace: List<Step<Change, Int>> = [],
   calm_steps: Int = 0,
 }
 
-// Each solution that was visited, once, by cost and then by its first visit.
+// The first solution to be visited in each state, by cost and then by that visit.
 fn Model.ranking(self) -> List<Found<Int>> {
   var all = List<Found<Int>>()
   for step, bits in @path {
-    if @path.find(bits) == step {
+    if not all.any(found => @problem.state(found.solution) == @problem.state(bits)) {
       all.push(Found { solution: bits, cost: @problem.costs[bits], step })
     }
   }
@@ -72,12 +85,16 @@ fn Model.ranking(self) -> List<Found<Int>> {
   all.sorted_by(found => found.cost)
 }
 
-fn Model.is_forbidden(self, mask: Int) -> Bool {
+fn Model.best(self) -> Found<Int> {
+  step = @path.find_min_by(bits => @problem.costs[bits]) else panic("a path has a start")
+  Found { solution: @path[step], cost: @problem.costs[@path[step]], step }
+}
+
+fn Model.is_forbidden(self, adds: [Int], removes: [Int]) -> Bool {
   step = @path.size
-  features_of(mask).any(feature => {
-    is_adding = not features_of(@path[step - 1]).has(feature)
-    @bans.any(ban => ban.feature == feature and ban.is_on_adding == is_adding and step < ban.end)
-  })
+  @bans.any(
+    ban => step < ban.end and (if ban.is_on_adding { adds } else { removes }).has(ban.feature)
+  )
 }
 
 fn Model.rarest(self, features: [Int]) -> Int {
@@ -86,40 +103,41 @@ fn Model.rarest(self, features: [Int]) -> Int {
 
 fn Model.is_steering(self) -> Bool {
   spell = List.filled(@options.patience, false) + List.filled(@options.steering_steps, true)
-  not spell.is_empty() and spell[(@trace.size - @ranking()[0].step) % spell.size]
+  not spell.is_empty() and spell[(@trace.size - @best().step) % spell.size]
 }
 
-fn Model.choose(self, bits: Int) -> (Int, Reason)? {
-  masks = @problem.masks[bits]
-  cheapest = try masks.min_by(mask => @problem.costs[bits ^ mask])
-  allowed = masks.filter(mask => not @is_forbidden(mask))
-  if @problem.costs[bits ^ cheapest] < @ranking()[0].cost {
+fn Model.last_visit(self, bits: Int) -> Int? {
+  state = @problem.state(bits)
+  @path.find_last_where(earlier => @problem.state(earlier) == state)
+}
+
+fn Model.choose(self, bits: Int) -> (Change, Reason)? {
+  changes = @problem.changes[bits]
+  cheapest = try changes.min_by(change => @problem.costs[bits ^ change.flips])
+  allowed = changes.filter(change => not @is_forbidden(change.adds(bits), change.removes(bits)))
+  if @problem.costs[bits ^ cheapest.flips] < @best().cost {
     return (cheapest, if allowed.has(cheapest) { :allowed } else { :beats_best })
   }
 
   is_steering = @is_steering()
-  mask = try (if allowed.is_empty() { masks } else { allowed }).min_by(
-    mask => (
-      if allowed.is_empty() {
-        @path.find_last_where(earlier => earlier == bits ^ mask) else -1
-      } else {
-        0
-      },
-      if is_steering { @rarest(features_of(mask & ~bits)) } else { 0 },
-      @problem.costs[bits ^ mask],
+  chosen = try (if allowed.is_empty() { changes } else { allowed }).min_by(
+    change => (
+      if allowed.is_empty() { @last_visit(bits ^ change.flips) else -1 } else { 0 },
+      if is_steering { @rarest(change.adds(bits)) } else { 0 },
+      @problem.costs[bits ^ change.flips],
     )
   )
 
-  (mask, if allowed.is_empty() { :all_forbidden } else { :allowed })
+  (chosen, if allowed.is_empty() { :all_forbidden } else { :allowed })
 }
 
 fn Model.step(edit self) -> Bool {
   number = @path.size
   before = @path[number - 1]
-  (mask, reason) = @choose(before) else return false
+  (change, reason) = @choose(before) else return false
   is_steering = @is_steering()
-  after = before ^ mask
-  repeats = @path.find_last_where(bits => bits == after).map(step => Size(step))
+  after = before ^ change.flips
+  repeats = @last_visit(after).map(step => Size(step))
 
   @calm_steps = if repeats is none { @calm_steps + 1 } else { 0 }
   if repeats is not none {
@@ -128,8 +146,8 @@ fn Model.step(edit self) -> Bool {
     @tenure = max(@tenure - @tenure / 10 - 1, @options.tenure)
   }
 
-  adds = features_of(after & ~before)
-  removes = features_of(before & ~after)
+  adds = change.adds(before)
+  removes = change.removes(before)
   bans_end = number + 1 + @tenure
   for feature in adds {
     @bans.push(Ban { feature, is_on_adding: false, end: bans_end })
@@ -143,7 +161,7 @@ fn Model.step(edit self) -> Bool {
   @path.push(after)
   @trace.push(Step {
     number,
-    move: mask,
+    move: change,
     adds,
     removes,
     reason,
@@ -162,10 +180,10 @@ fn compare(
   start: Int,
   max_steps: Size,
   options: Options,
-) -> List<Step<Int, Int>> {
+) -> List<Step<Change, Int>> {
   var model = Model { problem, options, tenure: options.tenure, path: [start] }
   target = options.target else Int.min_value()
-  while model.trace.size < max_steps and model.ranking()[0].cost > target and model.step() {}
+  while model.trace.size < max_steps and model.best().cost > target and model.step() {}
 
   ranking = model.ranking()
   outcome = improve(problem, start, max_steps, options)
@@ -190,6 +208,8 @@ type Few = Int where 0 <= it <= 8
 
 test "it agrees with the model" (
   seed: Int,
+  reaches_twins: Bool,
+  keeps_features: Bool,
   start: Start,
   max_steps: Steps,
   tenure: Few,
@@ -212,14 +232,44 @@ test "it agrees with the model" (
     checks_costs,
   }
 
-  _ = compare(landscape(seed), start, max_steps, options)
+  _ = compare(landscape(seed, reaches_twins, keeps_features), start, max_steps, options)
 }
 
 test "it agrees with the model on long searches, which meet every kind of step" {
   options =
     each(Options {}, Options { tenure: 2, max_extra_tenure: 3, relax_after: 2, patience: 9 })
-  var steps = List<Step<Int, Int>>()
-  for seed in 0..10 { steps.append(compare(landscape(seed), 0, 200, options)) }
+  var steps = List<Step<Change, Int>>()
+  (reaches_twins, keeps_features) = (each(false, true), each(false, true))
+  for seed in 0..10 {
+    steps.append(compare(landscape(seed, reaches_twins, keeps_features), 0, 200, options))
+  }
+
   expect Reason.all.all(reason => steps.any(step => step.reason == reason))
   expect steps.any(step => step.is_steering) and steps.any(step => step.repeats is not none)
+}
+
+test "it agrees with the model on moves that both add and remove a feature" {
+  // The searches are short and many, since a feature that has never changed is a case of its own.
+  var steps = List<Step<Change, Int>>()
+  for seed in 0..300 {
+    problem = landscape(seed, reaches_twins: false, keeps_features: true)
+    steps.append(compare(problem, seed % (1 << feature_count), 12, Options { patience: 2 }))
+  }
+
+  keeping = steps.filter(step => step.adds.any(feature => step.removes.has(feature)))
+  expect Reason.all.all(reason => keeping.any(step => step.reason == reason))
+  expect keeping.any(step => step.is_steering) and keeping.any(step => step.repeats is not none)
+}
+
+test "it agrees with the model on solutions that have the same features" {
+  var steps = List<Step<Change, Int>>()
+  for seed in 0..100 {
+    problem = landscape(seed, reaches_twins: true, keeps_features: false)
+    steps.append(compare(problem, 0, 40, Options { max_runners_up: 40 }))
+  }
+
+  // A twin at another cost is a new state, and one at the same cost repeats the step before.
+  to_twins = steps.filter(step => step.move.flips == 1 << feature_count)
+  expect to_twins.any(step => step.repeats is none)
+  expect to_twins.any(step => step.repeats == step.number - 1)
 }
