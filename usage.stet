@@ -25,7 +25,8 @@ internal fn Usage.record(edit self, added: [Feature], removed: [Feature], step: 
 // in all of them or in none, and only a move that removes it shows which.
 internal fn Usage.steps_with(self, feature: Feature, removes: [Feature], step: Size) -> Int {
   use = @features.get(feature) else return if removes.has(feature) { step } else { 0 }
-  use.past_steps + step - (use.since else step)
+  stay = if use.since is some(since) and since < step { step - since } else { 0 }
+  use.past_steps + stay
 }
 
 // Returns the use of the rarest feature that a move on this step adds. A move that adds none leads
