@@ -4,6 +4,7 @@
 pub module
 
 import ./bans { Bans }
+import ./history { History, Turn }
 import ./moves as choosing { Choice, Offer, Situation }
 import ./pool { Pool }
 import ./states { States }
@@ -143,6 +144,20 @@ pub fn improve<P: Problem>(
     result.steps <= max_steps and (result.steps == max_steps or result.ending != :out_of_steps)
   }
 
+  // It reports a search from `start`, every step of which obeyed the bans.
+  claim if succeeds {
+    any story: History<P> {
+      identical(story.start, Found {
+        solution: old start,
+        cost: (old problem).cost(old start),
+        step: 0,
+      })
+        and story.obeys_bans()
+        and result.steps == story.turns.size
+        and if options.keeps_trace { identical(result.trace, story.trace()) }
+    }
+  }
+
   var search = Search.new(problem, start, options)
   ending = search.run(max_steps)
   Outcome {
@@ -171,7 +186,19 @@ pub type Search<P: Problem> {
   // For the claims: what was offered on the latest step, and each solution that was visited.
   offered: ProofOnly<List<Offer<P.Move, P.Feature>>>,
   visited: ProofOnly<List<Found<P.Solution>>>,
+  history: ProofOnly<History<P>>,
 }
+  // Every step so far has obeyed the bans, and the bans that it holds are the ones that were set.
+  claim @history.obeys_bans()
+  claim @history.has_set(@bans)
+  claim @history.turns.size == @steps
+    and identical(@history.here(), Found { solution: @current, cost: @cost, step: @steps })
+  claim if @options.keeps_trace { identical(@trace, @history.trace()) }
+  claim @pool.best.cost <= @history.start.cost
+    and every turn in @history.turns { @pool.best.cost <= turn.step.cost }
+  claim identical(@pool.best, @history.start)
+    or any turn in @history.turns { identical(@pool.best, turn.reached()) }
+
   // The best solution was visited, and nothing that was visited is cheaper.
   claim any found in @visited { identical(found, @pool.best) }
   claim every found in @visited { @pool.best.cost <= found.cost }
@@ -185,6 +212,13 @@ pub type Search<P: Problem> {
   claim @trace.size == if @options.keeps_trace { @steps } else { 0 }
   claim @tenure.shortest == @options.tenure and @tenure.max_extra == @options.max_extra_tenure
 
+  // Nothing rewrites the past, or changes what's being searched.
+  claim every pub method {
+    @history.continues(old @history)
+      and identical(@problem, old @problem)
+      and @options == old @options
+  }
+
 pub fn Search.new(
   take problem: P,
   take start: P.Solution,
@@ -196,6 +230,7 @@ pub fn Search.new(
   cost = problem.cost(start)
   best = Found { solution: start, cost, step: 0 }
   spec visited = [best]
+  spec story = History<P> { start: best, turns: [] }
   Search {
     problem,
     options,
@@ -210,6 +245,7 @@ pub fn Search.new(
     trace: [],
     offered: proof_only([]),
     visited: proof_only(visited),
+    history: proof_only(story),
   }
 }
 
@@ -314,6 +350,7 @@ pub fn Search.step(edit self) -> Step<P.Move, P.Feature>? fails Error {
     return none
   }
 
+  spec choice = Choice { offer, reason }
   number = @steps + 1
   is_steering = @is_steering()
   cost = @cost.checked_add(offer.delta) else fail :cost_overflow(number)
@@ -351,6 +388,11 @@ pub fn Search.step(edit self) -> Step<P.Move, P.Feature>? fails Error {
     bans_end,
   }
 
+  spec turn = Turn<P> { offered, step, solution: @current }
+  proof history.choice_is_permitted(@history, turn, choice, (old self).situation())
+  proof history.still_obeys_bans(@history, turn)
+  proof history.sets_its_bans(@history, turn, old @bans, @bans)
+  @history = proof_only(@history.then(turn))
   if @options.keeps_trace { @trace.push(step) }
   step
 }

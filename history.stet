@@ -1,0 +1,103 @@
+// The whole story of a search, and the rules that it has to obey. Only proofs read this.
+//
+// The rules speak of earlier steps, and never of what the search remembers of them. So a search
+// that forgets a ban, or makes one up, can't meet them.
+
+part proofs/history
+
+import ./bans { Bans }
+import ./moves { Choice, Offer, Situation }
+import ./pool { Found }
+import ./tabu { Problem, Step }
+
+internal spec data History<P: Problem> { start: Found<P.Solution>, turns: List<Turn<P>> }
+
+// One step, the moves that it chose from, and the solution that it led to.
+internal spec data Turn<P: Problem> {
+  offered: List<Offer<P.Move, P.Feature>>,
+  step: Step<P.Move, P.Feature>,
+  solution: P.Solution,
+}
+
+internal spec fn Turn.reached(self) -> Found<P.Solution> {
+  Found { solution: @solution, cost: @step.cost, step: @step.number }
+}
+
+internal spec fn History.here(self) -> Found<P.Solution> {
+  if @turns.last() is some(turn) { turn.reached() } else { @start }
+}
+
+internal spec fn History.then(self, turn: Turn<P>) -> History<P> {
+  History { start: @start, turns: @turns + [turn] }
+}
+
+// The history as it was after this many steps.
+internal spec fn History.up_to(self, steps: Int) -> History<P> {
+  require 0 <= steps <= @turns.size
+
+  History { start: @start, turns: @turns[..steps] }
+}
+
+internal spec fn History.continues(self, earlier: History<P>) -> Bool {
+  earlier.turns.size <= @turns.size and identical(@up_to(earlier.turns.size), earlier)
+}
+
+internal spec fn History.is_new_best(self, cost: Int) -> Bool {
+  cost < @start.cost and every turn in @turns { cost < turn.step.cost }
+}
+
+// A ban holds on each step before the end that it was given, and on no other.
+internal spec fn History.bans_adding(self, feature: P.Feature, step: Int) -> Bool {
+  any turn in @turns { turn.step.removes.has(feature) and step < turn.step.bans_end }
+}
+
+internal spec fn History.bans_removing(self, feature: P.Feature, step: Int) -> Bool {
+  any turn in @turns { turn.step.adds.has(feature) and step < turn.step.bans_end }
+}
+
+// Whether making these changes on the next step would break a ban.
+internal spec fn History.forbids(self, adds: [P.Feature], removes: [P.Feature]) -> Bool {
+  (any feature in adds { @bans_adding(feature, @turns.size + 1) })
+    or (any feature in removes { @bans_removing(feature, @turns.size + 1) })
+}
+
+// Whether these are exactly the bans that the steps so far have set.
+internal spec fn History.has_set(self, bans: Bans<P.Feature>) -> Bool {
+  every feature: P.Feature {
+    every step: Size {
+      (step < bans.may_add_from(feature)) == @bans_adding(feature, step)
+        and (step < bans.may_remove_from(feature)) == @bans_removing(feature, step)
+    }
+  }
+}
+
+// Whether the bans let this turn come next.
+internal spec fn History.permits(self, turn: Turn<P>) -> Bool {
+  spec step = turn.step
+  spec is_forbidden = @forbids(step.adds, step.removes)
+
+  step.number == @turns.size + 1
+    // A forbidden move is taken only if it beats the best cost so far, or if every move is
+    // forbidden. So no ban ends early.
+    and match step.reason {
+      :allowed => not is_forbidden
+      :beats_best => is_forbidden and @is_new_best(step.cost)
+      :all_forbidden => is_forbidden
+        and not @is_new_best(step.cost)
+        and every offer in turn.offered { @forbids(offer.adds, offer.removes) }
+    }
+    // A cheaper move is only passed up for a ban or to steer, and never if it's a new best. So no
+    // ban ends late.
+    and every offer in turn.offered {
+      if @here().cost + offer.delta < step.cost {
+        not @is_new_best(@here().cost + offer.delta)
+          and (step.is_steering or @forbids(offer.adds, offer.removes))
+      }
+    }
+}
+
+internal spec fn History.obeys_bans(self) -> Bool {
+  every at, turn in @turns { @up_to(at).permits(turn) }
+}
+
+internal spec fn History.trace(self) -> [Step<P.Move, P.Feature>] { @turns.map(turn => turn.step) }

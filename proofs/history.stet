@@ -1,0 +1,44 @@
+// Why each rule of a history still holds after one more step.
+
+part of history
+
+internal proof fn choice_is_permitted<P: Problem>(
+  past: History<P>,
+  turn: Turn<P>,
+  choice: Choice<P.Move, P.Feature>,
+  situation: Situation<P.Feature>,
+) {
+  require past.has_set(situation.bans)
+  require situation.step == past.turns.size + 1 and situation.cost == past.here().cost
+  require not past.is_new_best(situation.best_cost) and past.is_new_best(situation.best_cost - 1)
+  require choice.follows_rules(turn.offered, situation)
+  require turn.step.number == situation.step and turn.step.is_steering == situation.is_steering
+  require turn.step.reason == choice.reason
+    and turn.step.cost == situation.cost + choice.offer.delta
+  require turn.step.adds == choice.offer.adds and turn.step.removes == choice.offer.removes
+  claim past.permits(turn)
+
+  prove every offer in turn.offered {
+    situation.forbids(offer) == past.forbids(offer.adds, offer.removes)
+  }
+
+  prove situation.forbids(choice.offer) == past.forbids(turn.step.adds, turn.step.removes)
+}
+
+internal proof fn still_obeys_bans<P: Problem>(past: History<P>, turn: Turn<P>) {
+  require past.obeys_bans() and past.permits(turn)
+  claim past.then(turn).obeys_bans()
+
+  prove every at in 0..=past.turns.size { identical(past.then(turn).up_to(at), past.up_to(at)) }
+}
+
+internal proof fn sets_its_bans<P: Problem>(
+  past: History<P>,
+  turn: Turn<P>,
+  before: Bans<P.Feature>,
+  after: Bans<P.Feature>,
+) {
+  require past.has_set(before)
+  require after.extends(before, turn.step.adds, turn.step.removes, turn.step.bans_end)
+  claim past.then(turn).has_set(after)
+}
