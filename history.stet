@@ -101,3 +101,37 @@ internal spec fn History.obeys_bans(self) -> Bool {
 }
 
 internal spec fn History.trace(self) -> [Step<P.Move, P.Feature>] { @turns.map(turn => turn.step) }
+
+// Whether each solution is what its step's move makes of the one before, at the cost that's given.
+internal spec fn History.is_walk_in(self, problem: P, checks_costs: Bool) -> Bool {
+  @start.step == 0
+    and has_cost(problem, @start.solution, @start.cost)
+    and every at, turn in @turns { turn.follows(@up_to(at).here(), problem, checks_costs) }
+}
+
+spec fn Turn.follows(self, before: Found<P.Solution>, problem: P, checks_costs: Bool) -> Bool {
+  (if applied(problem, before.solution, @step.move) returns after { identical(after, @solution) })
+    and if checks_costs { has_cost(problem, @solution, @step.cost) }
+}
+
+spec fn has_cost<P: Problem>(problem: P, solution: P.Solution, cost: Int) -> Bool {
+  if problem.cost(solution) returns actual { actual == cost }
+}
+
+// A claim can't call `apply` itself, since that edits its argument.
+fn applied<P: Problem>(problem: P, solution: P.Solution, move: P.Move) -> P.Solution {
+  var next = solution
+  problem.apply(edit next, move)
+  next
+}
+
+internal spec fn History.has_visited(self, found: Found<P.Solution>) -> Bool {
+  identical(found, @start) or any turn in @turns { identical(found, turn.reached()) }
+}
+
+// Whether this is the cheapest solution that was visited, or the first of them if several tie.
+internal spec fn History.has_best(self, best: Found<P.Solution>) -> Bool {
+  @has_visited(best)
+    and (best.cost, best.step) <= (@start.cost, @start.step)
+    and every turn in @turns { (best.cost, best.step) <= (turn.step.cost, turn.step.number) }
+}

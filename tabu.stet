@@ -120,6 +120,23 @@ pub fn improve<P: Problem>(
   max_steps: Size,
   options: Options = Options {},
 ) -> Outcome<P> fails Error {
+  // It reports a search from `start` whose every step obeyed the bans, and that search's best.
+  claim if succeeds {
+    any story: History<P> {
+      identical(story.start.solution, old start)
+        and story.is_walk_in(old problem, options.checks_costs)
+        and story.obeys_bans()
+        and story.has_best(result.best)
+        and result.steps == story.turns.size
+        and if options.keeps_trace { identical(result.trace, story.trace()) }
+    }
+  }
+
+  // The cost that it gives is the best solution's own.
+  claim if succeeds and options.checks_costs {
+    result.best.cost == (old problem).cost(result.best.solution)
+  }
+
   claim if succeeds { result.best.cost <= (old problem).cost(old start) }
   claim if succeeds {
     every step in result.trace { result.best.cost <= step.cost }
@@ -142,20 +159,6 @@ pub fn improve<P: Problem>(
 
   claim if succeeds {
     result.steps <= max_steps and (result.steps == max_steps or result.ending != :out_of_steps)
-  }
-
-  // It reports a search from `start`, every step of which obeyed the bans.
-  claim if succeeds {
-    any story: History<P> {
-      identical(story.start, Found {
-        solution: old start,
-        cost: (old problem).cost(old start),
-        step: 0,
-      })
-        and story.obeys_bans()
-        and result.steps == story.turns.size
-        and if options.keeps_trace { identical(result.trace, story.trace()) }
-    }
   }
 
   var search = Search.new(problem, start, options)
@@ -183,9 +186,8 @@ pub type Search<P: Problem> {
   pub readonly steps: Size,
   pub readonly trace: List<Step<P.Move, P.Feature>>,
 
-  // For the claims: what was offered on the latest step, and each solution that was visited.
+  // For the claims: what was offered on the latest step, and all that has happened.
   offered: ProofOnly<List<Offer<P.Move, P.Feature>>>,
-  visited: ProofOnly<List<Found<P.Solution>>>,
   history: ProofOnly<History<P>>,
 }
   // Every step so far has obeyed the bans, and the bans that it holds are the ones that were set.
@@ -194,14 +196,10 @@ pub type Search<P: Problem> {
   claim @history.turns.size == @steps
     and identical(@history.here(), Found { solution: @current, cost: @cost, step: @steps })
   claim if @options.keeps_trace { identical(@trace, @history.trace()) }
-  claim @pool.best.cost <= @history.start.cost
-    and every turn in @history.turns { @pool.best.cost <= turn.step.cost }
-  claim identical(@pool.best, @history.start)
-    or any turn in @history.turns { identical(@pool.best, turn.reached()) }
 
-  // The best solution was visited, and nothing that was visited is cheaper.
-  claim any found in @visited { identical(found, @pool.best) }
-  claim every found in @visited { @pool.best.cost <= found.cost }
+  // The best solution was reached by the moves that were taken, and none that was is cheaper.
+  claim @history.is_walk_in(@problem, @options.checks_costs)
+  claim @history.has_best(@pool.best)
   claim @pool.best.step <= @steps
   claim every step in @trace { @pool.best.cost <= step.cost }
   claim if @pool.best.step > 0 and @options.keeps_trace {
@@ -225,11 +223,10 @@ pub fn Search.new(
   options: Options = Options {},
 ) -> Search<P> {
   claim identical(result.current, old start) and result.steps == 0
-  claim identical(result.visited, [result.here()])
+  claim identical(result.history.start, result.here()) and identical(result.problem, old problem)
 
   cost = problem.cost(start)
   best = Found { solution: start, cost, step: 0 }
-  spec visited = [best]
   spec story = History<P> { start: best, turns: [] }
   Search {
     problem,
@@ -244,15 +241,13 @@ pub fn Search.new(
     steps: 0,
     trace: [],
     offered: proof_only([]),
-    visited: proof_only(visited),
     history: proof_only(story),
   }
 }
 
 // The cheapest solution so far, or the first of them if several tie.
 pub fn Search.best(self) -> read Found<P.Solution> {
-  claim any found in @visited { identical(found, result) }
-  claim every found in @visited { result.cost <= found.cost }
+  claim @history.has_best(result)
 
   @pool.best
 }
@@ -292,14 +287,18 @@ pub fn Search.step(edit self) -> Step<P.Move, P.Feature>? fails Error {
   claim if succeeds and result is some(step) {
     step.number == @steps == old @steps + 1
       and step.cost == @cost
-      and identical(@visited, old @visited + [@here()])
+      and identical(@history, (old @history).then(Turn {
+        offered: @offered,
+        step,
+        solution: @current,
+      }))
       and identical(@trace, if @options.keeps_trace { old @trace + [step] } else { old @trace })
   }
 
   // A forbidden move is taken only if it beats the best cost so far, or if every move is forbidden.
   claim if succeeds and result is some(step) {
     if (old @bans).forbids(step.adds, step.removes, step.number) {
-      (every found in old @visited { step.cost < found.cost })
+      (old @history).is_new_best(step.cost)
         or every offer in @offered { (old @bans).forbids(offer.adds, offer.removes, step.number) }
     }
   }
@@ -375,7 +374,6 @@ pub fn Search.step(edit self) -> Step<P.Move, P.Feature>? fails Error {
   @bans.forbid_undoing(offer.adds, offer.removes, bans_end)
 
   @offered = offered
-  @visited = proof_only(@visited + [Found { solution: @current, cost, step: number }])
   step = Step {
     number,
     move: offer.move,
@@ -391,6 +389,7 @@ pub fn Search.step(edit self) -> Step<P.Move, P.Feature>? fails Error {
   spec turn = Turn<P> { offered, step, solution: @current }
   proof history.choice_is_permitted(@history, turn, choice, (old self).situation())
   proof history.still_obeys_bans(@history, turn)
+  proof history.still_a_walk(@history, turn, @problem, @options.checks_costs)
   proof history.sets_its_bans(@history, turn, old @bans, @bans)
   @history = proof_only(@history.then(turn))
   if @options.keeps_trace { @trace.push(step) }

@@ -42,3 +42,16 @@ internal proof fn sets_its_bans<P: Problem>(
   require after.extends(before, turn.step.adds, turn.step.removes, turn.step.bans_end)
   claim past.then(turn).has_set(after)
 }
+
+internal proof fn still_a_walk<P: Problem>(
+  past: History<P>,
+  turn: Turn<P>,
+  problem: P,
+  checks_costs: Bool,
+) {
+  require past.is_walk_in(problem, checks_costs)
+    and turn.follows(past.here(), problem, checks_costs)
+  claim past.then(turn).is_walk_in(problem, checks_costs)
+
+  prove every at in 0..=past.turns.size { identical(past.then(turn).up_to(at), past.up_to(at)) }
+}
