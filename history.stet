@@ -6,7 +6,7 @@
 part proofs/history
 
 import ./bans { Bans }
-import ./moves { Choice, Offer, Situation }
+import ./moves { Choice, Moves, Offer, Situation }
 import ./pool { Found }
 import ./tabu { Problem, Step }
 
@@ -14,7 +14,7 @@ internal spec data History<P: Problem> { start: Found<P.Solution>, turns: List<T
 
 // One step, the moves that it chose from, and the solution that it led to.
 internal spec data Turn<P: Problem> {
-  offered: List<Offer<P.Move, P.Feature>>,
+  menu: Menu<P>,
   step: Step<P.Move, P.Feature>,
   solution: P.Solution,
 }
@@ -84,11 +84,11 @@ internal spec fn History.permits(self, turn: Turn<P>) -> Bool {
       :beats_best => is_forbidden and @is_new_best(step.cost)
       :all_forbidden => is_forbidden
         and not @is_new_best(step.cost)
-        and every offer in turn.offered { @forbids(offer.adds, offer.removes) }
+        and every offer in turn.menu.offers { @forbids(offer.adds, offer.removes) }
     }
     // A cheaper move is only passed up for a ban or to steer, and never if it's a new best. So no
     // ban ends late.
-    and every offer in turn.offered {
+    and every offer in turn.menu.offers {
       if @here().cost + offer.delta < step.cost {
         not @is_new_best(@here().cost + offer.delta)
           and (step.is_steering or @forbids(offer.adds, offer.removes))
@@ -102,7 +102,8 @@ internal spec fn History.obeys_bans(self) -> Bool {
 
 internal spec fn History.trace(self) -> [Step<P.Move, P.Feature>] { @turns.map(turn => turn.step) }
 
-// Whether each solution is what its step's move makes of the one before, at the cost that's given.
+// Whether each step took one of the moves that the problem offered from the solution before it, and
+// led to the solution and the cost that the move makes.
 internal spec fn History.is_walk_in(self, problem: P, checks_costs: Bool) -> Bool {
   @start.step == 0
     and has_cost(problem, @start.solution, @start.cost)
@@ -110,15 +111,45 @@ internal spec fn History.is_walk_in(self, problem: P, checks_costs: Bool) -> Boo
 }
 
 spec fn Turn.follows(self, before: Found<P.Solution>, problem: P, checks_costs: Bool) -> Bool {
-  (if applied(problem, before.solution, @step.move) returns after { identical(after, @solution) })
+  @menu.is_from(problem, before.solution)
+    and (any offer in @menu.offers {
+      identical(offer.move, @step.move)
+        and offer.adds == @step.adds
+        and offer.removes == @step.removes
+        and @step.cost == before.cost + offer.delta
+    })
+    and (if applied(problem, before.solution, @step.move) returns after {
+      identical(after, @solution)
+    })
     and if checks_costs { has_cost(problem, @solution, @step.cost) }
 }
 
-spec fn has_cost<P: Problem>(problem: P, solution: P.Solution, cost: Int) -> Bool {
+internal spec fn has_cost<P: Problem>(problem: P, solution: P.Solution, cost: Int) -> Bool {
   if problem.cost(solution) returns actual { actual == cost }
 }
 
-// A claim can't call `apply` itself, since that edits its argument.
+// What a problem offers can depend on the situation, since it may skip the moves that can't win.
+internal spec data Menu<P: Problem> {
+  situation: Situation<P.Feature>,
+  offers: List<Offer<P.Move, P.Feature>>,
+}
+
+internal spec fn Menu.is_from(self, problem: P, solution: P.Solution) -> Bool {
+  offers_from(problem, solution, @situation) is some(made) and identical(made, @offers)
+}
+
+// A claim can't call `offer_moves` or `apply` itself, since they edit an argument. To a proof, this
+// is none if the problem panics.
+fn offers_from<P: Problem>(
+  problem: P,
+  solution: P.Solution,
+  situation: Situation<P.Feature>,
+) -> ProofOnly<List<Offer<P.Move, P.Feature>>>? {
+  var moves = Moves<P.Move, P.Feature>.new(situation)
+  problem.offer_moves(solution, edit moves)
+  moves.offered
+}
+
 fn applied<P: Problem>(problem: P, solution: P.Solution, move: P.Move) -> P.Solution {
   var next = solution
   problem.apply(edit next, move)

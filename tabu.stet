@@ -4,7 +4,7 @@
 pub module
 
 import ./bans { Bans }
-import ./history { History, Turn }
+import ./history { History, Menu, Turn }
 import ./moves as choosing { Choice, Offer, Situation }
 import ./pool { Pool }
 import ./states { States }
@@ -120,15 +120,14 @@ pub fn improve<P: Problem>(
   max_steps: Size,
   options: Options = Options {},
 ) -> Outcome<P> fails Error {
-  // It reports a search from `start` whose every step obeyed the bans, and that search's best.
+  // It reports a Search from `start`, so all that's claimed of that type holds of the outcome.
   claim if succeeds {
-    any story: History<P> {
-      identical(story.start.solution, old start)
-        and story.is_walk_in(old problem, options.checks_costs)
-        and story.obeys_bans()
-        and story.has_best(result.best)
-        and result.steps == story.turns.size
-        and if options.keeps_trace { identical(result.trace, story.trace()) }
+    any done: Search<P> {
+      done.began_with(old problem, old start, options)
+        and identical(result.best, done.pool.best)
+        and identical(result.runners_up, done.pool.runners_up)
+        and identical(result.trace, done.trace)
+        and result.steps == done.steps
     }
   }
 
@@ -188,7 +187,7 @@ pub type Search<P: Problem> {
 
   // For the claims: what was offered on the latest step, and all that has happened.
   offered: ProofOnly<List<Offer<P.Move, P.Feature>>>,
-  history: ProofOnly<History<P>>,
+  internal readonly history: ProofOnly<History<P>>,
 }
   // Every step so far has obeyed the bans, and the bans that it holds are the ones that were set.
   claim @history.obeys_bans()
@@ -288,7 +287,7 @@ pub fn Search.step(edit self) -> Step<P.Move, P.Feature>? fails Error {
     step.number == @steps == old @steps + 1
       and step.cost == @cost
       and identical(@history, (old @history).then(Turn {
-        offered: @offered,
+        menu: Menu { situation: (old self).situation(), offers: @offered },
         step,
         solution: @current,
       }))
@@ -386,7 +385,12 @@ pub fn Search.step(edit self) -> Step<P.Move, P.Feature>? fails Error {
     bans_end,
   }
 
-  spec turn = Turn<P> { offered, step, solution: @current }
+  spec turn = Turn<P> {
+    menu: Menu { situation: (old self).situation(), offers: offered },
+    step,
+    solution: @current,
+  }
+
   proof history.choice_is_permitted(@history, turn, choice, (old self).situation())
   proof history.still_obeys_bans(@history, turn)
   proof history.still_a_walk(@history, turn, @problem, @options.checks_costs)
@@ -420,4 +424,8 @@ fn Search.is_steering(self) -> Bool {
 
 spec fn Search.here(self) -> Found<P.Solution> {
   Found { solution: @current, cost: @cost, step: @steps }
+}
+
+internal spec fn Search.began_with(self, problem: P, start: P.Solution, options: Options) -> Bool {
+  identical(@problem, problem) and identical(@history.start.solution, start) and @options == options
 }

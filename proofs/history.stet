@@ -11,14 +11,14 @@ internal proof fn choice_is_permitted<P: Problem>(
   require past.has_set(situation.bans)
   require situation.step == past.turns.size + 1 and situation.cost == past.here().cost
   require not past.is_new_best(situation.best_cost) and past.is_new_best(situation.best_cost - 1)
-  require choice.follows_rules(turn.offered, situation)
+  require choice.follows_rules(turn.menu.offers, situation)
   require turn.step.number == situation.step and turn.step.is_steering == situation.is_steering
   require turn.step.reason == choice.reason
     and turn.step.cost == situation.cost + choice.offer.delta
   require turn.step.adds == choice.offer.adds and turn.step.removes == choice.offer.removes
   claim past.permits(turn)
 
-  prove every offer in turn.offered {
+  prove every offer in turn.menu.offers {
     situation.forbids(offer) == past.forbids(offer.adds, offer.removes)
   }
 

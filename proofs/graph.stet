@@ -1,0 +1,47 @@
+// Why the rules of a history give the rule that's stated of a graph's edges.
+
+part of proved
+
+proof fn every_step_is_fair(story: History<Graph>, graph: Graph, checks_costs: Bool) {
+  require story.is_walk_in(graph, checks_costs) and story.obeys_bans()
+  claim every at, step in story.trace() {
+    graph.is_fair(story.start.solution, story.trace()[..at], step)
+  }
+
+  prove every turn in story.turns { turn.solution == turn.step.move }
+  prove every at in 0..story.turns.size {
+    graph.is_fair(story.start.solution, story.trace()[..at], story.trace()[at])
+  } by {
+    prove identical(story.trace()[..at], story.up_to(at).trace())
+    turn_is_fair(story.up_to(at), story.turns[at], graph)
+  }
+}
+
+proof fn turn_is_fair(past: History<Graph>, turn: Turn<Graph>, graph: Graph) {
+  require past.permits(turn) and turn.menu.is_from(graph, past.here().solution)
+  require history.has_cost(graph, past.start.solution, past.start.cost)
+  require every earlier in past.turns { earlier.solution == earlier.step.move }
+  claim graph.is_fair(past.start.solution, past.trace(), turn.step)
+
+  prove (past.trace().last()?.move else past.start.solution) == past.here().solution
+
+  every_edge_is_offered(turn.menu, graph, past.here().solution)
+  bans_agree(past, turn.step.adds, turn.step.removes)
+  prove every offer in turn.menu.offers {
+    past.forbids(offer.adds, offer.removes)
+      == undoes_too_soon(past.trace(), offer.adds, offer.removes)
+  } by {
+    bans_agree(past, offer.adds, offer.removes)
+  }
+}
+
+proof fn bans_agree(past: History<Graph>, adds: [Int], removes: [Int]) {
+  claim past.forbids(adds, removes) == undoes_too_soon(past.trace(), adds, removes)
+}
+
+proof fn every_edge_is_offered(menu: Menu<Graph>, graph: Graph, node: Size) {
+  require menu.is_from(graph, node)
+  claim every edge in graph.edges.get(node) else [] {
+    any offer in menu.offers { offer.adds == edge.adds and offer.removes == edge.removes }
+  }
+}
