@@ -140,7 +140,7 @@ internal spec fn Menu.is_from(self, problem: P, solution: P.Solution) -> Bool {
 
 // A claim can't call `offer_moves` or `apply` itself, since they edit an argument. To a proof, this
 // is none if the problem panics.
-fn offers_from<P: Problem>(
+internal fn offers_from<P: Problem>(
   problem: P,
   solution: P.Solution,
   situation: Situation<P.Feature>,
@@ -154,6 +154,10 @@ fn applied<P: Problem>(problem: P, solution: P.Solution, move: P.Move) -> P.Solu
   var next = solution
   problem.apply(edit next, move)
   next
+}
+
+internal fn cost_after<P: Problem>(problem: P, solution: P.Solution, move: P.Move) -> Int? {
+  problem.cost(applied(problem, solution, move))
 }
 
 internal spec fn History.has_visited(self, found: Found<P.Solution>) -> Bool {

@@ -128,7 +128,20 @@ pub fn improve<P: Problem>(
         and identical(result.runners_up, done.pool.runners_up)
         and identical(result.trace, done.trace)
         and result.steps == done.steps
+        and if result.ending == :no_moves { done.has_no_move() }
     }
+  }
+
+  // It only fails if it comes to a solution from which the problem offers a wrong delta.
+  claim if fails {
+    any stopped: Search<P> {
+      stopped.began_with(old problem, old start, options) and stopped.has_wrong_move()
+    }
+  }
+
+  claim if succeeds {
+    (result.ending == :reached_target)
+      == (options.target is some(target) and result.best.cost <= target)
   }
 
   // The cost that it gives is the best solution's own.
@@ -260,6 +273,8 @@ pub fn Search.run(edit self, max_steps: Size) -> Ending fails Error {
   claim @pool.best.cost <= old @pool.best.cost and @options == old @options
   claim identical(@pool.best, old @pool.best) or @pool.best.step > old @steps
   claim @steps <= old @steps + max_steps
+  claim if fails { @has_wrong_move() }
+  claim if succeeds and result == :no_moves { @has_no_move() }
   claim if succeeds and result == :out_of_steps { @steps == old @steps + max_steps }
   claim if succeeds {
     (result == :reached_target) == (@options.target is some(target) and @pool.best.cost <= target)
@@ -279,7 +294,8 @@ fn Search.has_reached_target(self) -> Bool {
 
 // Takes one move and says why, or returns none if the problem offers no move.
 pub fn Search.step(edit self) -> Step<P.Move, P.Feature>? fails Error {
-  claim if fails { identical(self, old self) }
+  claim if fails { identical(self, old self) and @has_wrong_move() }
+  claim if succeeds and result is none { @has_no_move() }
   claim identical(@pool.best, old @pool.best) or @pool.best.step == old @steps + 1
   claim if succeeds { (result is none) == @offered.is_empty() }
   claim if succeeds and result is none { identical(self, Search { ..old self, offered: @offered }) }
@@ -428,4 +444,17 @@ spec fn Search.here(self) -> Found<P.Solution> {
 
 internal spec fn Search.began_with(self, problem: P, start: P.Solution, options: Options) -> Bool {
   identical(@problem, problem) and identical(@history.start.solution, start) and @options == options
+}
+
+spec fn Search.has_no_move(self) -> Bool {
+  history.offers_from(@problem, @current, @situation()) is some(offers) and offers.is_empty()
+}
+
+// Whether a move from here has a delta that isn't what it does to the cost.
+internal spec fn Search.has_wrong_move(self) -> Bool {
+  history.offers_from(@problem, @current, @situation()) is some(offers) and any offer in offers {
+    not (Int.min_value() <= @cost + offer.delta <= Int.max_value())
+      or (history.cost_after(@problem, @current, offer.move) is some(actual)
+        and actual != @cost + offer.delta)
+  }
 }
