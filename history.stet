@@ -170,3 +170,7 @@ internal spec fn History.has_best(self, best: Found<P.Solution>) -> Bool {
     and (best.cost, best.step) <= (@start.cost, @start.step)
     and every turn in @turns { (best.cost, best.step) <= (turn.step.cost, turn.step.number) }
 }
+
+internal spec fn History.first_visits(self) -> [Found<P.Solution>] {
+  [@start] + @turns.filter(turn => turn.step.repeats is none).map(turn => turn.reached())
+}

@@ -8,9 +8,36 @@ internal type Pool<Solution: Copy + Owned> {
   internal readonly best: Found<Solution>,
   internal readonly runners_up: List<Found<Solution>>,
   internal readonly max_runners_up: Size,
+
+  // For the claims: every solution that it was given, whether or not it kept it.
+  internal readonly given: ProofOnly<List<Found<Solution>>>,
 }
   claim @runners_up.size <= @max_runners_up
   claim are_in_order(@best, @runners_up)
+
+  // It holds only what it was given, and nothing twice.
+  claim is_among(@best, @given) and every found in @runners_up { is_among(found, @given) }
+  claim every found in @runners_up { @best.outranks(found) }
+  claim every i in 0..@runners_up.size {
+    every j in 0..i { @runners_up[j].outranks(@runners_up[i]) }
+  }
+
+  // A solution is only left out if the pool is full of better ones.
+  claim every found in @given {
+    identical(found, @best)
+      or is_among(found, @runners_up)
+      or (@runners_up.size == @max_runners_up
+        and @best.outranks(found)
+        and every kept in @runners_up { kept.outranks(found) })
+  }
+
+spec fn Found.outranks(self, other: Found<Solution>) -> Bool {
+  (@cost, @step) < (other.cost, other.step)
+}
+
+spec fn is_among<Solution: Copy + Owned>(found: Found<Solution>, list: [Found<Solution>]) -> Bool {
+  any other in list { identical(found, other) }
+}
 
 internal spec fn are_in_order<Solution: Copy + Owned>(
   best: Found<Solution>,
@@ -22,11 +49,14 @@ internal spec fn are_in_order<Solution: Copy + Owned>(
 }
 
 internal fn Pool.new(take start: Found<Solution>, max_runners_up: Size) -> Pool<Solution> {
-  Pool { best: start, runners_up: [], max_runners_up }
+  spec given = [start]
+  Pool { best: start, runners_up: [], max_runners_up, given: proof_only(given) }
 }
 
 // Keeps a copy of a solution that's being visited for the first time, if it's cheap enough.
 internal fn Pool.add(edit self, solution: Solution, cost: Int, step: Size) {
+  proved require every found in @given { found.step < step }
+  claim identical(@given, old @given + [Found { solution, cost, step }])
   claim identical(
     @best,
     if cost < old @best.cost { Found { solution, cost, step } } else { old @best },
@@ -41,4 +71,5 @@ internal fn Pool.add(edit self, solution: Solution, cost: Int, step: Size) {
   }
 
   @runners_up.truncate(@max_runners_up)
+  @given = proof_only(@given + [Found { solution, cost, step }])
 }

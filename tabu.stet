@@ -218,6 +218,10 @@ pub type Search<P: Problem> {
     @trace.get(@pool.best.step - 1)?.cost == @pool.best.cost
   }
   claim every state, _ in @states.last_visits { @pool.best.cost <= state.1 }
+
+  // The runners-up are chosen from every solution that wasn't taken for a repeat.
+  claim identical(@pool.given, @history.first_visits())
+  claim every found in @pool.given { found.step <= @steps }
   claim @pool.max_runners_up == @options.max_runners_up
   claim @trace.size == if @options.keeps_trace { @steps } else { 0 }
   claim @tenure.shortest == @options.tenure and @tenure.max_extra == @options.max_extra_tenure
@@ -410,6 +414,7 @@ pub fn Search.step(edit self) -> Step<P.Move, P.Feature>? fails Error {
   proof history.choice_is_permitted(@history, turn, choice, (old self).situation())
   proof history.still_obeys_bans(@history, turn)
   proof history.still_a_walk(@history, turn, @problem, @options.checks_costs)
+  proof history.still_has_best(@history, turn, old @pool.best, @pool.best)
   proof history.sets_its_bans(@history, turn, old @bans, @bans)
   @history = proof_only(@history.then(turn))
   if @options.keeps_trace { @trace.push(step) }

@@ -55,3 +55,14 @@ internal proof fn still_a_walk<P: Problem>(
 
   prove every at in 0..=past.turns.size { identical(past.then(turn).up_to(at), past.up_to(at)) }
 }
+
+internal proof fn still_has_best<P: Problem>(
+  past: History<P>,
+  turn: Turn<P>,
+  before: Found<P.Solution>,
+  after: Found<P.Solution>,
+) {
+  require past.has_best(before) and before.step < turn.step.number
+  require identical(after, if turn.step.cost < before.cost { turn.reached() } else { before })
+  claim past.then(turn).has_best(after)
+}
