@@ -8,7 +8,7 @@ part proofs/history
 import ./bans { Bans }
 import ./moves { Choice, Moves, Offer, Situation }
 import ./pool { Found }
-import ./tabu { Problem, Step }
+import ./tabu { Options, Problem, Step }
 
 internal spec data History<P: Problem> { start: Found<P.Solution>, turns: List<Turn<P>> }
 
@@ -173,4 +173,31 @@ internal spec fn History.has_best(self, best: Found<P.Solution>) -> Bool {
 
 internal spec fn History.first_visits(self) -> [Found<P.Solution>] {
   [@start] + @turns.filter(turn => turn.step.repeats is none).map(turn => turn.reached())
+}
+
+// How many steps the latest bans were set to last.
+internal spec fn History.tenure(self, options: Options) -> Int {
+  if @turns.last() is some(turn) { turn.tenure() } else { options.tenure }
+}
+
+spec fn Turn.tenure(self) -> Int { @step.bans_end - @step.number - 1 }
+
+// Whether the tenure and the steering of each step were ones that the options allow.
+internal spec fn History.keeps_to(self, options: Options) -> Bool {
+  every at, turn in @turns { @up_to(at).may_adapt(turn, options) }
+}
+
+spec fn History.may_adapt(self, turn: Turn<P>, options: Options) -> Bool {
+  spec longest = options.tenure + options.max_extra_tenure
+
+  (if turn.step.repeats is none {
+    options.tenure <= turn.tenure() <= @tenure(options)
+  } else {
+    turn.tenure() == min(@tenure(options) + 1, longest)
+  })
+    and if turn.step.is_steering {
+      any best: Found<P.Solution> {
+        @has_best(best) and @turns.size - best.step >= options.patience
+      }
+    }
 }

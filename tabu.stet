@@ -175,6 +175,9 @@ pub fn improve<P: Problem>(
 
   var search = Search.new(problem, start, options)
   ending = search.run(max_steps)
+  proof history.best_has_its_cost(
+    search.history, search.problem, options.checks_costs, search.pool.best,
+  )
   Outcome {
     best: search.best(),
     runners_up: search.runners_up(),
@@ -201,6 +204,8 @@ pub type Search<P: Problem> {
   // For the claims: what was offered on the latest step, and all that has happened.
   offered: ProofOnly<List<Offer<P.Move, P.Feature>>>,
   internal readonly history: ProofOnly<History<P>>,
+  // The tenure, the states and the usage, as the latest step left them.
+  learned: ProofOnly<(Tenure, States<P.Feature>, Usage<P.Feature>)>,
 }
   // Every step so far has obeyed the bans, and the bans that it holds are the ones that were set.
   claim @history.obeys_bans()
@@ -224,6 +229,11 @@ pub type Search<P: Problem> {
   claim every found in @pool.given { found.step <= @steps }
   claim @pool.max_runners_up == @options.max_runners_up
   claim @trace.size == if @options.keeps_trace { @steps } else { 0 }
+
+  // Every step so far has kept to the options, and nothing is forgotten between steps.
+  claim @history.keeps_to(@options)
+  claim @tenure.length() == @history.tenure(@options)
+  claim identical(@learned, (@tenure, @states, @usage))
   claim @tenure.shortest == @options.tenure and @tenure.max_extra == @options.max_extra_tenure
 
   // Nothing rewrites the past, or changes what's being searched.
@@ -244,13 +254,17 @@ pub fn Search.new(
   cost = problem.cost(start)
   best = Found { solution: start, cost, step: 0 }
   spec story = History<P> { start: best, turns: [] }
+  tenure = Tenure.new(options.tenure, options.max_extra_tenure, options.relax_after)
+  states = States<P.Feature>.new(cost)
+  usage = Usage<P.Feature>.new()
+  spec learned = (tenure, states, usage)
   Search {
     problem,
     options,
     bans: Bans.new(),
-    tenure: Tenure.new(options.tenure, options.max_extra_tenure, options.relax_after),
-    states: States.new(cost),
-    usage: Usage.new(),
+    tenure,
+    states,
+    usage,
     pool: Pool.new(best, options.max_runners_up),
     current: start,
     cost,
@@ -258,6 +272,7 @@ pub fn Search.new(
     trace: [],
     offered: proof_only([]),
     history: proof_only(story),
+    learned: proof_only(learned),
   }
 }
 
@@ -416,7 +431,10 @@ pub fn Search.step(edit self) -> Step<P.Move, P.Feature>? fails Error {
   proof history.still_a_walk(@history, turn, @problem, @options.checks_costs)
   proof history.still_has_best(@history, turn, old @pool.best, @pool.best)
   proof history.sets_its_bans(@history, turn, old @bans, @bans)
+  proof history.still_keeps_to(@history, turn, @options)
   @history = proof_only(@history.then(turn))
+  @learned = proof_only((@tenure, @states, @usage))
+
   if @options.keeps_trace { @trace.push(step) }
   step
 }

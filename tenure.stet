@@ -27,7 +27,7 @@ internal fn Tenure.length(self) -> Int {
 internal fn Tenure.react(edit self, is_repeat: Bool) {
   claim @shortest == old @shortest and @max_extra == old @max_extra
   claim if is_repeat {
-    @length() > (old self).length() or @length() == @shortest + @max_extra
+    @length() == min((old self).length() + 1, @shortest + @max_extra)
   } else {
     @length() <= (old self).length()
   }

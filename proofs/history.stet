@@ -66,3 +66,20 @@ internal proof fn still_has_best<P: Problem>(
   require identical(after, if turn.step.cost < before.cost { turn.reached() } else { before })
   claim past.then(turn).has_best(after)
 }
+
+internal proof fn still_keeps_to<P: Problem>(past: History<P>, turn: Turn<P>, options: Options) {
+  require past.keeps_to(options) and past.may_adapt(turn, options)
+  claim past.then(turn).keeps_to(options)
+
+  prove every at in 0..=past.turns.size { identical(past.then(turn).up_to(at), past.up_to(at)) }
+}
+
+internal proof fn best_has_its_cost<P: Problem>(
+  story: History<P>,
+  problem: P,
+  checks_costs: Bool,
+  best: Found<P.Solution>,
+) {
+  require story.is_walk_in(problem, checks_costs) and story.has_best(best)
+  claim if checks_costs { has_cost(problem, best.solution, best.cost) }
+}
