@@ -2,7 +2,7 @@
 // every solution in a list, and shares no code with the package.
 
 import random
-import tabu { Found, Moves, Options, Problem, Reason, Step, improve }
+import tabu { Found, Moves, Options, Outcome, Problem, Reason, Step, improve }
 
 const feature_count = 6
 const bit_count = feature_count + 1
@@ -199,6 +199,8 @@ fn compare(
       :no_moves
     }
 
+  untraced = improve(problem, start, max_steps, Options { ..options, keeps_trace: false })
+  expect untraced == Outcome { ..outcome, trace: [] }
   outcome.trace
 }
 
@@ -272,4 +274,13 @@ test "it agrees with the model on solutions that have the same features" {
   to_twins = steps.filter(step => step.move.flips == 1 << feature_count)
   expect to_twins.any(step => step.repeats is none)
   expect to_twins.any(step => step.repeats == step.number - 1)
+}
+
+test "it agrees with the model for thousands of steps" {
+  set_time_limit(120s)
+  var problem = landscape(1, reaches_twins: true, keeps_features: true)
+
+  // No dead ends.
+  for edit changes in problem.changes { changes.push(Change { flips: 1, keeps: 0 }) }
+  expect compare(problem, 0, 3000, Options {}).size == 3000
 }

@@ -187,3 +187,10 @@ test "steering doesn't take a feature that stays in the solution for a rare one"
   last = improve(Network { costs: [0, 1, 2, 3], links }, 0, 2, options).trace[1]
   expect (last.move, last.is_steering) == (3, true)
 }
+
+test "a run that fails partway keeps the steps that it took" {
+  var search = Search.new(Counter { change: -1, delta: -1 }, Int.min_value() + 3)
+  expect search.run(9) fails :cost_overflow(4)
+  expect (search.steps, search.trace.size, search.runners_up().size) == (3, 3, 3)
+  expect search.best().solution == Int.min_value()
+}
