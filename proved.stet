@@ -3,7 +3,7 @@
 
 part proofs/graph
 
-import ./history { History, Menu, Turn }
+import ./history { History, Turn }
 import ./moves as choosing { Offer }
 import ./tabu { Moves, Options, Outcome, Problem, Search, Step, improve }
 

@@ -175,9 +175,12 @@ pub fn improve<P: Problem>(
 
   var search = Search.new(problem, start, options)
   ending = search.run(max_steps)
+
+  // The best's cost was checked when it was visited. Without this step, the proof is slow to find.
   proof history.best_has_its_cost(
     search.history, search.problem, options.checks_costs, search.pool.best,
   )
+
   Outcome {
     best: search.best(),
     runners_up: search.runners_up(),

@@ -12,7 +12,6 @@ proof fn every_step_is_fair(story: History<Graph>, graph: Graph, checks_costs: B
   prove every at in 0..story.turns.size {
     graph.is_fair(story.start.solution, story.trace()[..at], story.trace()[at])
   } by {
-    prove identical(story.trace()[..at], story.up_to(at).trace())
     turn_is_fair(story.up_to(at), story.turns[at], graph)
   }
 }
@@ -22,26 +21,4 @@ proof fn turn_is_fair(past: History<Graph>, turn: Turn<Graph>, graph: Graph) {
   require history.has_cost(graph, past.start.solution, past.start.cost)
   require every earlier in past.turns { earlier.solution == earlier.step.move }
   claim graph.is_fair(past.start.solution, past.trace(), turn.step)
-
-  prove (past.trace().last()?.move else past.start.solution) == past.here().solution
-
-  every_edge_is_offered(turn.menu, graph, past.here().solution)
-  bans_agree(past, turn.step.adds, turn.step.removes)
-  prove every offer in turn.menu.offers {
-    past.forbids(offer.adds, offer.removes)
-      == undoes_too_soon(past.trace(), offer.adds, offer.removes)
-  } by {
-    bans_agree(past, offer.adds, offer.removes)
-  }
-}
-
-proof fn bans_agree(past: History<Graph>, adds: [Int], removes: [Int]) {
-  claim past.forbids(adds, removes) == undoes_too_soon(past.trace(), adds, removes)
-}
-
-proof fn every_edge_is_offered(menu: Menu<Graph>, graph: Graph, node: Size) {
-  require menu.is_from(graph, node)
-  claim every edge in graph.edges.get(node) else [] {
-    any offer in menu.offers { offer.adds == edge.adds and offer.removes == edge.removes }
-  }
 }

@@ -17,19 +17,11 @@ internal proof fn choice_is_permitted<P: Problem>(
     and turn.step.cost == situation.cost + choice.offer.delta
   require turn.step.adds == choice.offer.adds and turn.step.removes == choice.offer.removes
   claim past.permits(turn)
-
-  prove every offer in turn.menu.offers {
-    situation.forbids(offer) == past.forbids(offer.adds, offer.removes)
-  }
-
-  prove situation.forbids(choice.offer) == past.forbids(turn.step.adds, turn.step.removes)
 }
 
 internal proof fn still_obeys_bans<P: Problem>(past: History<P>, turn: Turn<P>) {
   require past.obeys_bans() and past.permits(turn)
   claim past.then(turn).obeys_bans()
-
-  prove every at in 0..=past.turns.size { identical(past.then(turn).up_to(at), past.up_to(at)) }
 }
 
 internal proof fn sets_its_bans<P: Problem>(
@@ -52,8 +44,6 @@ internal proof fn still_a_walk<P: Problem>(
   require past.is_walk_in(problem, checks_costs)
     and turn.follows(past.here(), problem, checks_costs)
   claim past.then(turn).is_walk_in(problem, checks_costs)
-
-  prove every at in 0..=past.turns.size { identical(past.then(turn).up_to(at), past.up_to(at)) }
 }
 
 internal proof fn still_has_best<P: Problem>(
@@ -70,8 +60,6 @@ internal proof fn still_has_best<P: Problem>(
 internal proof fn still_keeps_to<P: Problem>(past: History<P>, turn: Turn<P>, options: Options) {
   require past.keeps_to(options) and past.may_adapt(turn, options)
   claim past.then(turn).keeps_to(options)
-
-  prove every at in 0..=past.turns.size { identical(past.then(turn).up_to(at), past.up_to(at)) }
 }
 
 internal proof fn best_has_its_cost<P: Problem>(
