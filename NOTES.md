@@ -9,6 +9,8 @@
   the cheapest, or the one that's free soonest, can circle forever.
 - **What if a change is banned again while it's still banned?** Each ban runs to its own end, so the
   change is free once both have ended. A shorter ban never cuts a longer one short.
+- **Does steering count a feature that a move both adds and removes?** Yes, as one that the move adds,
+  by all the steps that the solution has had it for. Leaving such a feature out would be as fair a reading.
 
 ## Rules that must always hold
 1. A forbidden move is taken only if it beats the best cost so far, or if every move is forbidden.
@@ -23,6 +25,7 @@
 - A move that lists no features is never forbidden, and bans nothing.
 - While steering, a move that adds no feature comes after those that add one, unless it's a new best.
 - A feature that a move both adds and removes is banned both ways, and stays in the solution.
+- A feature that a move lists twice counts twice in telling states apart.
 - Of solutions that cost the same, the one that was visited first ranks higher.
 - The start can be a runner-up.
 - Coming back to a state counts as a repeat however long ago it was visited.

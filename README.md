@@ -123,27 +123,42 @@ with the trace.
 
 ## What's proved
 
+These hold on every step of a search of any length, whether you call `improve`, `run` or `step`, and
+whether or not it keeps its trace. history.stet and pool.stet state most of them.
+
 - A forbidden move is taken only if it beats the best cost so far, or if every move that was offered is
   forbidden. The trace's reason for it is true.
-- Each ban ends on exactly the step that the trace gives. No later step moves that end, though it may
-  set another ban on the same change.
-- The best solution is one that was visited, and none that was visited costs less, the start included.
-- The move that's taken was offered. No move that would be a new best is passed up for a dearer one.
-  Nor is an allowed move, except for a rarer feature while steering, and it only steers after
-  `patience` steps without a new best.
-- The tenure grows on each step that the trace marks as a repeat, until its limit, and on no other.
-- The runners-up are in order of cost, and there are no more than you asked for.
-- A step that fails changes nothing.
+- Each ban ends on exactly the step that the trace gives. Nothing later moves that end, though a step may
+  set another ban on the same change. There are no bans but those that steps set.
+- Each step takes a move that your problem offered from the solution before it. Replaying the trace's
+  moves from the start gives the solutions that were visited, and their deltas add up to the trace's costs.
+- The best solution is the very one that its step reached. None that was visited costs less, the start
+  included, and none that costs the same came earlier.
+- The runners-up are the next cheapest of the start and the solutions that weren't marked as repeats,
+  in order of cost and then of step. No step's solution is listed twice. There are no more than you
+  asked for, and fewer only if no others are left.
+- No move that would be a new best is passed up for a dearer one. Nor is an allowed move, except for one
+  whose feature was counted as rarer while steering, and it only steers after `patience` steps without a
+  new best.
+- A ban lasts at least `tenure` steps. The tenure grows by one on each step that's marked as a repeat,
+  until its limit, and on no other.
+- The `ending` is true. A search only fails if your problem offers a move whose delta is wrong or
+  overflows the cost, and a step that fails changes nothing.
 
-The code is generic, and the proofs are checked for the demo's problem and for one whose costs, moves
-and features are arbitrary Ints (proved.stet).
+**Where the proofs stop.** The code is generic, and the proofs are checked for the demo's problem and for
+any graph whose costs, deltas and features are Ints (proved.stet). Neither has effects, such as choosing its
+moves at random. The proofs are about calls that return, and don't rule out a panic.
 
-**Checked as it runs:** that each visited solution really has the cost that its deltas add up to, unless
-you turn `checks_costs` off. The deltas of moves that aren't taken, and all features, are taken on trust.
+**Checked as it runs:** that each visited solution, and so the best one, really has the cost that its deltas
+add up to, unless you turn `checks_costs` off. The deltas of moves that aren't taken, and all features, are
+taken on trust.
 
-**Only tested,** mostly against a slow model that keeps every ban and solution: that it gets out of
-circles (it reaches every state of small problems), noticing repeats, counting each feature's use,
-when steering starts and stops, how the tenure shrinks, which move is taken when all are forbidden
-or several tie, that the runners-up are the next best with none twice, and that replaying the
-trace's moves gives the same solutions. States are compared by a 64-bit fingerprint and their cost,
-so there's a tiny chance that a new one is taken for a repeat and left out of the runners-up.
+**Only tested,** mostly against a slow model that keeps every ban and solution, for up to 3,000 steps. Its
+problems include moves that both add and remove a feature, and solutions that have the same features.
+
+- Which steps are marked as repeats, and so that the runners-up hold no state twice and miss none. States
+  are compared by a 64-bit fingerprint and their cost, so there's a tiny chance that a new one is taken for
+  a repeat and left out.
+- That it gets out of circles: it reaches every state of small problems.
+- Counting each feature's use, when steering starts and stops, and how the tenure shrinks.
+- Which move is taken when all are forbidden, or when several tie.
