@@ -194,3 +194,18 @@ test "a run that fails partway keeps the steps that it took" {
   expect (search.steps, search.trace.size, search.runners_up().size) == (3, 3, 3)
   expect search.best().solution == Int.min_value()
 }
+
+test "a move that changes nothing doesn't keep it in a dead end" {
+  // The way out is seven steps uphill, and staying put is always cheaper than the next of them.
+  costs: List<Int> = [1, 2, 3, 4, 5, 6, 7, 8, 0]
+  kept: List<Char> = each([], ['k'])
+  var links = List<Link>()
+  for from, feature in "abcdefgh".char_list() {
+    links.push(Link { from, to: from, adds: kept, removes: kept })
+    links.push(Link { from, to: from + 1, adds: [feature] })
+    links.push(Link { from: from + 1, to: from, removes: [feature] })
+  }
+
+  outcome = improve(Network { costs, links }, 0, 1000, Options { target: 0 })
+  expect (outcome.best.cost, outcome.steps) == (0, 8)
+}
