@@ -100,6 +100,26 @@ internal spec fn History.obeys_bans(self) -> Bool {
   every at, turn in @turns { @up_to(at).permits(turn) }
 }
 
+// Whether a move leaves both the cost and the features as they were.
+internal spec fn changes_nothing<Feature: Key + Copy + Owned>(
+  delta: Int,
+  adds: [Feature],
+  removes: [Feature],
+) -> Bool {
+  delta == 0 and is_permutation(adds, removes)
+}
+
+// Whether each step went somewhere, unless no move that it was offered would have.
+internal spec fn History.keeps_moving(self) -> Bool {
+  every at, turn in @turns { turn.moves_if_it_can(@up_to(at).here().cost) }
+}
+
+spec fn Turn.moves_if_it_can(self, cost_before: Int) -> Bool {
+  if changes_nothing(@step.cost - cost_before, @step.adds, @step.removes) {
+    every offer in @menu.offers { changes_nothing(offer.delta, offer.adds, offer.removes) }
+  }
+}
+
 internal spec fn History.trace(self) -> [Step<P.Move, P.Feature>] { @turns.map(turn => turn.step) }
 
 // Whether each step took one of the moves that the problem offered from the solution before it, and

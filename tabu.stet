@@ -217,6 +217,9 @@ pub type Search<P: Problem> {
     and identical(@history.here(), Found { solution: @current, cost: @cost, step: @steps })
   claim if @options.keeps_trace { identical(@trace, @history.trace()) }
 
+  // No step has been spent standing still while there was somewhere to go.
+  claim @history.keeps_moving()
+
   // The best solution was reached by the moves that were taken, and none that was is cheaper.
   claim @history.is_walk_in(@problem, @options.checks_costs)
   claim @history.has_best(@pool.best)

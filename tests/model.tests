@@ -284,3 +284,23 @@ test "it agrees with the model for thousands of steps" {
   for edit changes in problem.changes { changes.push(Change { flips: 1, keeps: 0 }) }
   expect compare(problem, 0, 3000, Options {}).size == 3000
 }
+
+// This needs no model, so it would still notice if the model shared a mistake.
+test "offering moves that change nothing doesn't change the search" (
+  seed: Int,
+  start: Start,
+  tenure: Few,
+  patience: Few,
+) {
+  var rng = random.new(seed)
+  var plain = landscape(seed, reaches_twins: true, keeps_features: true), padded = copy plain
+  for bits in 0..1 << bit_count {
+    plain.changes[bits].retain(change => padded.state(bits ^ change.flips) != padded.state(bits))
+    idle = Change { flips: 0, keeps: bits & rng.below(1 << feature_count) }
+    padded.changes[bits].insert(rng.below(padded.changes[bits].size + 1), idle)
+  }
+
+  options = Options { tenure, patience }
+  outcome = improve(plain, start, 60, options)
+  expect improve(padded, start, outcome.steps, options).trace == outcome.trace
+}
