@@ -1,6 +1,10 @@
 # Notes
 
 ## Open questions
+- **Is a move that changes nothing forbidden?** Yes, always, and it's only taken if there's no other kind.
+  That's a move with a delta of 0 that removes just what it adds, if anything. So a banned move may be
+  taken in its place. If it counted as allowed, the search would stand still in a dead end. The price is
+  that it won't cross between solutions that differ in neither features nor cost, while it has another move.
 - **Can a cost be a fraction?** The spec doesn't say. Costs are Ints, since floats drift as their
   differences are added up, and then "beats the best cost" has no exact answer.
 - **Is a move forbidden if it undoes only part of a recent move?** Yes, one banned change is enough.
@@ -22,7 +26,7 @@
 7. The search gets out of a circle, even when my problem is so small that every move is forbidden.
 
 ## Other rules
-- A move that lists no features is never forbidden, and bans nothing.
+- A move that changes the cost but lists no features is never forbidden, and bans nothing.
 - While steering, a move that adds no feature comes after those that add one, unless it's a new best.
 - A feature that a move both adds and removes is banned both ways, and stays in the solution.
 - A feature that a move lists twice counts twice in telling states apart.

@@ -94,7 +94,8 @@ Console.print("{search.best().cost} after {search.steps} steps")
 ## How it decides
 
 A move on step 10 with a tenure of 7 bans removing what it added, and adding what it removed, on steps
-11 to 17. A move that makes any banned change is forbidden. Each step takes:
+11 to 17. A move that makes any banned change is forbidden. So is one that changes neither the cost nor
+the features, such as swapping two people on the same team. Each step takes:
 
 1. the cheapest move, forbidden or not, if that beats the best cost so far;
 2. or else the cheapest move that's allowed. While steering, it's the allowed move that adds the
@@ -128,6 +129,7 @@ whether or not it keeps its trace. history.stet and pool.stet state most of them
 
 - A forbidden move is taken only if it beats the best cost so far, or if every move that was offered is
   forbidden. The trace's reason for it is true.
+- A move that changes neither the cost nor the features is taken only if no other kind was offered.
 - Each ban ends on exactly the step that the trace gives. Nothing later moves that end, though a step may
   set another ban on the same change. There are no bans but those that steps set.
 - Each step takes a move that your problem offered from the solution before it. Replaying the trace's

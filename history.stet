@@ -8,6 +8,7 @@ part proofs/history
 import ./bans { Bans }
 import ./moves { Choice, Moves, Offer, Situation }
 import ./pool { Found }
+import ./states { changes_nothing }
 import ./tabu { Options, Problem, Step }
 
 internal spec data History<P: Problem> { start: Found<P.Solution>, turns: List<Turn<P>> }
@@ -55,9 +56,15 @@ internal spec fn History.bans_removing(self, feature: P.Feature, step: Int) -> B
   any turn in @turns { turn.step.adds.has(feature) and step < turn.step.bans_end }
 }
 
-// Whether making these changes on the next step would break a ban.
-internal spec fn History.forbids(self, adds: [P.Feature], removes: [P.Feature]) -> Bool {
-  (any feature in adds { @bans_adding(feature, @turns.size + 1) })
+// Whether this move would break a ban on the next step, or would change nothing.
+internal spec fn History.forbids(
+  self,
+  delta: Int,
+  adds: [P.Feature],
+  removes: [P.Feature],
+) -> Bool {
+  changes_nothing(delta, adds, removes)
+    or (any feature in adds { @bans_adding(feature, @turns.size + 1) })
     or (any feature in removes { @bans_removing(feature, @turns.size + 1) })
 }
 
@@ -74,7 +81,7 @@ internal spec fn History.has_set(self, bans: Bans<P.Feature>) -> Bool {
 // Whether the bans let this turn come next.
 internal spec fn History.permits(self, turn: Turn<P>) -> Bool {
   spec step = turn.step
-  spec is_forbidden = @forbids(step.adds, step.removes)
+  spec is_forbidden = @forbids(step.cost - @here().cost, step.adds, step.removes)
 
   step.number == @turns.size + 1
     // A forbidden move is taken only if it beats the best cost so far, or if every move is
@@ -84,29 +91,20 @@ internal spec fn History.permits(self, turn: Turn<P>) -> Bool {
       :beats_best => is_forbidden and @is_new_best(step.cost)
       :all_forbidden => is_forbidden
         and not @is_new_best(step.cost)
-        and every offer in turn.menu.offers { @forbids(offer.adds, offer.removes) }
+        and every offer in turn.menu.offers { @forbids(offer.delta, offer.adds, offer.removes) }
     }
-    // A cheaper move is only passed up for a ban or to steer, and never if it's a new best. So no
-    // ban ends late.
+    // A cheaper move is only passed up if it's forbidden or to steer, and never if it's a new best.
+    // So no ban ends late.
     and every offer in turn.menu.offers {
       if @here().cost + offer.delta < step.cost {
         not @is_new_best(@here().cost + offer.delta)
-          and (step.is_steering or @forbids(offer.adds, offer.removes))
+          and (step.is_steering or @forbids(offer.delta, offer.adds, offer.removes))
       }
     }
 }
 
 internal spec fn History.obeys_bans(self) -> Bool {
   every at, turn in @turns { @up_to(at).permits(turn) }
-}
-
-// Whether a move leaves both the cost and the features as they were.
-internal spec fn changes_nothing<Feature: Key + Copy + Owned>(
-  delta: Int,
-  adds: [Feature],
-  removes: [Feature],
-) -> Bool {
-  delta == 0 and is_permutation(adds, removes)
 }
 
 // Whether each step went somewhere, unless no move that it was offered would have.

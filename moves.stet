@@ -2,7 +2,7 @@
 // large neighborhood takes no memory.
 
 import ./bans { Bans }
-import ./states { States }
+import ./states { States, changes_nothing, is_idle }
 import ./usage { Usage }
 
 // A move, what it adds to the cost, and the features that it changes.
@@ -15,7 +15,7 @@ pub data Offer<Move: Copy + Owned, Feature: Key + Copy + Owned> {
 
 // Why a move could be taken.
 pub type Reason =
-  // No ban applied to it.
+  // It changed something, and no ban applied to it.
   | allowed
   // It was forbidden, but it beat the best cost so far.
   | beats_best
@@ -31,9 +31,10 @@ internal data Situation<Feature: Key + Copy + Owned> {
   states: read States<Feature>,
   usage: read Usage<Feature>,
   is_steering: Bool,
-}
+} where best_cost <= cost
 
 const never_visited = -1
+const never_left = Int.max_value()
 
 // Ranks are compared field by field, and the lowest wins.
 data Rank {
@@ -53,6 +54,13 @@ fn Situation.is_new_best(self, delta: Int) -> Bool { i128(@cost) + delta < @best
 
 fn Situation.rank(self, delta: Int, adds: [Feature], removes: [Feature]) -> Rank {
   if @is_new_best(delta) { return Rank { delta } }
+
+  // A move that changes nothing is cheaper than any way out of a dead end, and bans can't hold it
+  // off. So it's always forbidden, and comes last.
+  if is_idle(delta, adds, removes) {
+    return Rank { is_unavailable: true, last_visit: never_left, delta }
+  }
+
   use = if @is_steering { @usage.rarest(adds, removes, @step) } else { 0 }
   if not @bans.is_forbidden(adds, removes, @step) { return Rank { use, delta } }
   cost = @cost.checked_add(delta) else return Rank { is_unavailable: true, use, delta }
@@ -64,7 +72,8 @@ internal spec fn Situation.forbids<Feature: Key + Copy + Owned, Move: Copy + Own
   self,
   offer: Offer<Move, Feature>,
 ) -> Bool {
-  @bans.forbids(offer.adds, offer.removes, @step)
+  changes_nothing(offer.delta, offer.adds, offer.removes)
+    or @bans.forbids(offer.adds, offer.removes, @step)
 }
 
 // What a problem offers its moves to.
@@ -146,6 +155,10 @@ internal spec fn Choice.follows_rules(
       :beats_best => situation.forbids(@offer) and beats_best
       :all_forbidden => not beats_best and every offer in offers { situation.forbids(offer) }
     }
+    // It only stands still if every move would.
+    and (if changes_nothing(@offer.delta, @offer.adds, @offer.removes) {
+      every offer in offers { changes_nothing(offer.delta, offer.adds, offer.removes) }
+    })
     // No move that would be a new best is passed up for a dearer one.
     and (every offer in offers {
       if situation.cost + offer.delta < situation.best_cost { @offer.delta <= offer.delta }

@@ -58,14 +58,19 @@ pub fn search(graph: Graph, start: Size, max_steps: Size, options: Options) -> O
   outcome
 }
 
-// A step undoes a change before its ban ends only for a new best, or if every edge would.
+// A step undoes a change before its ban ends only for a new best, or if every edge that changes
+// anything would.
 spec fn Graph.is_fair(self, start: Size, steps: [Step<Size, Int>], step: Step<Size, Int>) -> Bool {
   spec edges = @edges.get(steps.last()?.move else start) else []
   spec is_new_best = (if @costs.get(start) is some(first_cost) { step.cost < first_cost })
     and every earlier in steps { step.cost < earlier.cost }
 
   if undoes_too_soon(steps, step.adds, step.removes) {
-    is_new_best or every edge in edges { undoes_too_soon(steps, edge.adds, edge.removes) }
+    is_new_best or every edge in edges {
+      if edge.delta != 0 or not is_permutation(edge.adds, edge.removes) {
+        undoes_too_soon(steps, edge.adds, edge.removes)
+      }
+    }
   }
 }
 

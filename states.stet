@@ -42,8 +42,36 @@ internal fn States.last_visit_after(self, adds: [Feature], removes: [Feature], c
 // returns none. But a move that removes it as often as it adds it doesn't change it.
 fn States.number_in_move(self, feature: Feature, adds: [Feature], removes: [Feature]) -> u64? {
   if @numbers.get(feature) is some(number) { return number }
-  stays = adds.count(other => other == feature) == removes.count(other => other == feature)
-  if stays { 0 } else { none }
+  if stays(feature, adds, removes) { 0 } else { none }
+}
+
+// Whether a move leaves both the cost and the features as they were.
+internal spec fn changes_nothing<Feature: Key + Copy + Owned>(
+  delta: Int,
+  adds: [Feature],
+  removes: [Feature],
+) -> Bool {
+  delta == 0 and is_permutation(adds, removes)
+}
+
+internal fn is_idle<Feature: Key + Copy + Owned>(
+  delta: Int,
+  adds: [Feature],
+  removes: [Feature],
+) -> Bool {
+  claim result == changes_nothing(delta, adds, removes)
+
+  delta == 0
+    and adds.all(feature => stays(feature, adds, removes))
+    and removes.all(feature => stays(feature, adds, removes))
+}
+
+fn stays<Feature: Key + Copy + Owned>(
+  feature: Feature,
+  adds: [Feature],
+  removes: [Feature],
+) -> Bool {
+  adds.count(other => other == feature) == removes.count(other => other == feature)
 }
 
 fn number_of<Feature: Key + Copy + Owned>(

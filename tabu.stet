@@ -339,7 +339,7 @@ pub fn Search.step(edit self) -> Step<P.Move, P.Feature>? fails Error {
   claim if succeeds and result is some(step) {
     if (old @bans).forbids(step.adds, step.removes, step.number) {
       (old @history).is_new_best(step.cost)
-        or every offer in @offered { (old @bans).forbids(offer.adds, offer.removes, step.number) }
+        or every offer in @offered { (old self).situation().forbids(offer) }
     }
   }
 

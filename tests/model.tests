@@ -112,8 +112,12 @@ fn Model.last_visit(self, bits: Int) -> Int? {
 }
 
 fn Model.choose(self, bits: Int) -> (Change, Reason)? {
-  changes = @problem.changes[bits]
-  cheapest = try changes.min_by(change => @problem.costs[bits ^ change.flips])
+  first = try @problem.changes[bits].first()
+  changes = @problem.changes[bits].filter(
+    change => @problem.state(bits ^ change.flips) != @problem.state(bits)
+  )
+  cheapest = changes.min_by(change => @problem.costs[bits ^ change.flips])
+    else return (first, :all_forbidden)
   allowed = changes.filter(change => not @is_forbidden(change.adds(bits), change.removes(bits)))
   if @problem.costs[bits ^ cheapest.flips] < @best().cost {
     return (cheapest, if allowed.has(cheapest) { :allowed } else { :beats_best })
@@ -269,6 +273,12 @@ test "it agrees with the model on solutions that have the same features" {
     problem = landscape(seed, reaches_twins: true, keeps_features: false)
     steps.append(compare(problem, 0, 40, Options { max_runners_up: 40 }))
   }
+
+  // It only goes to a twin at the same cost if it has no other move.
+  var cornered = landscape(0, reaches_twins: true, keeps_features: false)
+  cornered.costs[1 << feature_count] = cornered.costs[0]
+  cornered.changes[0] = [Change { flips: 1 << feature_count, keeps: 0 }]
+  steps.append(compare(cornered, 0, 40, Options { max_runners_up: 40 }))
 
   // A twin at another cost is a new state, and one at the same cost repeats the step before.
   to_twins = steps.filter(step => step.move.flips == 1 << feature_count)
