@@ -209,3 +209,19 @@ test "a move that changes nothing doesn't keep it in a dead end" {
   outcome = improve(Network { costs, links }, 0, 1000, Options { target: 0 })
   expect (outcome.best.cost, outcome.steps) == (0, 8)
 }
+
+test "steering doesn't take a feature for gone when one of its two copies is removed" {
+  // By step 5, four solutions have had a, and two have had b.
+  links: List<Link> = [
+    Link { from: 0, to: 1, adds: ['a', 'a'] },
+    Link { from: 1, to: 2, adds: ['b'], removes: ['a'] },
+    Link { from: 2, to: 3, adds: ['c'] },
+    Link { from: 3, to: 4, removes: ['b'] },
+    Link { from: 4, to: 5, adds: ['a'] },
+    Link { from: 4, to: 6, adds: ['b'] },
+  ]
+
+  options = Options { tenure: 0, patience: 0 }
+  last = improve(Network { costs: [0, 1, 2, 3, 4, 5, 6], links }, 0, 5, options).trace[4]
+  expect (last.move, last.is_steering) == (6, true)
+}
