@@ -29,7 +29,8 @@
 - A move that changes the cost but lists no features is never forbidden, and bans nothing.
 - While steering, a move that adds no feature comes after those that add one, unless it's a new best.
 - A feature that a move both adds and removes is banned both ways, and stays in the solution.
-- A feature that a move lists twice counts twice in telling states apart.
+- A feature that's added twice counts twice in telling states apart, and is in use until both copies are
+  removed. Steering only learns of a copy that the start had when a move removes it.
 - Of solutions that cost the same, the one that was visited first ranks higher.
 - The start can be a runner-up.
 - Coming back to a state counts as a repeat however long ago it was visited.

@@ -2,22 +2,29 @@
 
 internal type Usage<Feature: Key + Copy + Owned> { features: Map<Feature, Use> = Map() }
 
-// `past_steps` leaves out the current stay, which began on the step `since`.
-data Use { past_steps: Size = 0, since: Size? = none }
+// While the solution has any copies, `past_steps` leaves out that stay, which began on the step
+// `since`.
+data Use { copies: Size = 0, past_steps: Size = 0, since: Size = 0 }
 
 internal fn Usage.new() -> Usage<Feature> { Usage {} }
 
 // Follows the move that was taken on this step.
 internal fn Usage.record(edit self, added: [Feature], removed: [Feature], step: Size) {
   for feature in removed {
-    // A feature that's removed without ever having been added was part of the start.
-    edit use = @features.get_or_insert(feature, Use { since: 0 })
-    if use.since.take() is some(since) { use.past_steps += step - since }
+    edit use = @features.get_or_insert(feature, Use {})
+    if use.copies == 0 {
+      // A copy that no move added was part of the start, and of every solution since.
+      use.past_steps = step
+    } else {
+      use.copies -= 1
+      if use.copies == 0 { use.past_steps += step - use.since }
+    }
   }
 
   for feature in added {
     edit use = @features.get_or_insert(feature, Use {})
-    if use.since is none { use.since = step }
+    if use.copies == 0 { use.since = step }
+    use.copies += 1
   }
 }
 
@@ -25,7 +32,7 @@ internal fn Usage.record(edit self, added: [Feature], removed: [Feature], step: 
 // in all of them or in none, and only a move that removes it shows which.
 internal fn Usage.steps_with(self, feature: Feature, removes: [Feature], step: Size) -> Int {
   use = @features.get(feature) else return if removes.has(feature) { step } else { 0 }
-  stay = if use.since is some(since) and since < step { step - since } else { 0 }
+  stay = if use.copies > 0 and use.since < step { step - use.since } else { 0 }
   use.past_steps + stay
 }
 
