@@ -225,3 +225,18 @@ test "steering doesn't take a feature for gone when one of its two copies is rem
   last = improve(Network { costs: [0, 1, 2, 3, 4, 5, 6], links }, 0, 5, options).trace[4]
   expect (last.move, last.is_steering) == (6, true)
 }
+
+test "a step's line speaks only of its own bans, which an earlier step's may outlast" {
+  // Each odd step adds a. Repeats lengthen the tenure until step 5, and then it shrinks quickly.
+  links = List.filled_by(7, from => if from % 2 == 0 {
+    Link { from, to: from + 1, adds: ['a'] }
+  } else {
+    Link { from, to: from + 1, removes: ['a'] }
+  })
+
+  options = Options { tenure: 20, relax_after: 1 }
+  trace = improve(Network { costs: [0, 1, 0, 1, 0, 1, 2, 3], links }, 0, 7, options).trace
+  expect (trace[4].bans_end, trace[6].bans_end) == (30, 28)
+  expect "{trace[6]}"
+    == "step 7: 7 makes the cost 3, forbidden like every other move, its bans end on step 28"
+}
