@@ -81,7 +81,7 @@ Step<Move: Copy + Owned + Shown, Feature: Key + Copy + Owned> is Shown {
 
     if @is_steering { line.add(", while steering") }
     if @repeats is some(earlier) { line.add(", repeats step {earlier}") }
-    line + ", can be undone from step {@bans_end}"
+    line + ", its bans end on step {@bans_end}"
   }
 }
 

@@ -138,10 +138,10 @@ test "steering finds what's behind a feature that's never worth adding" {
 test "a step prints as a line that explains it" {
   options = Options { patience: 3 }
   trace = improve(Switches { count: 2, costs: [0, 1, 9, 5] }, 0, 4, options).trace
-  expect "{trace[0]}" == "step 1: 0 makes the cost 1, can be undone from step 9"
+  expect "{trace[0]}" == "step 1: 0 makes the cost 1, its bans end on step 9"
   expect "{trace[3]}"
     == "step 4: 1 makes the cost 0, forbidden like every other move, "
-      + "while steering, repeats step 0, can be undone from step 13"
+      + "while steering, repeats step 0, its bans end on step 13"
 }
 
 test "it doesn't circle when the bans outlast its features" {
