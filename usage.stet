@@ -47,6 +47,12 @@ internal fn Usage.rarest(self, adds: [Feature], removes: [Feature], step: Size) 
   }
 
   var least = Int.max_value()
-  for feature in adds { least = min(least, @steps_with(feature, removes, step)) }
+  for feature in adds {
+    least = min(least, @steps_with(feature, removes, step))
+
+    // None can be rarer, and each feature that has never changed costs a pass over `removes`.
+    if least == 0 { break }
+  }
+
   least
 }
