@@ -144,8 +144,9 @@ whether or not it keeps its trace. history.stet and pool.stet state most of them
   new best.
 - A ban lasts at least `tenure` steps. The tenure grows by one on each step that's marked as a repeat,
   until its limit, and on no other.
-- The `ending` is true. A search only fails if your problem offers a move whose delta is wrong or
-  overflows the cost, and a step that fails changes nothing.
+- The `ending` is true, and `improve` and `run` take no step once the target is met.
+- A search only fails if your problem offers a move whose delta is wrong or overflows the cost, and a
+  step that fails changes nothing.
 
 **Where the proofs stop.** The code is generic, and the proofs are checked for the demo's problem and for
 any graph whose costs, deltas and features are Ints (proved.stet). Neither has effects, such as choosing its

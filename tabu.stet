@@ -144,6 +144,9 @@ pub fn improve<P: Problem>(
       == (options.target is some(target) and result.best.cost <= target)
   }
 
+  // It stops on the first step that meets the target.
+  claim if succeeds and result.ending == :reached_target { result.steps == result.best.step }
+
   // The cost that it gives is the best solution's own.
   claim if succeeds and options.checks_costs {
     result.best.cost == (old problem).cost(result.best.solution)
@@ -177,9 +180,11 @@ pub fn improve<P: Problem>(
   ending = search.run(max_steps)
 
   // The best's cost was checked when it was visited. Without this step, the proof is slow to find.
-  proof history.best_has_its_cost(
-    search.history, search.problem, options.checks_costs, search.pool.best,
-  )
+  prove if options.checks_costs {
+    search.pool.best.cost == (old problem).cost(search.pool.best.solution)
+  } by {
+    history.best_has_its_cost(search.history, old problem, options.checks_costs, search.pool.best)
+  }
 
   Outcome {
     best: search.best(),
@@ -303,6 +308,11 @@ pub fn Search.run(edit self, max_steps: Size) -> Ending fails Error {
   claim if succeeds and result == :out_of_steps { @steps == old @steps + max_steps }
   claim if succeeds {
     (result == :reached_target) == (@options.target is some(target) and @pool.best.cost <= target)
+  }
+
+  // It takes no step once a solution has met the target.
+  claim if @options.target is some(target) {
+    every at in old @steps..@steps { @history.up_to(at).is_new_best(target) }
   }
 
   for _ in 0..max_steps {
