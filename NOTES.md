@@ -5,6 +5,13 @@
   That's a move with a delta of 0 that removes just what it adds, if anything. So a banned move may be
   taken in its place. If it counted as allowed, the search would stand still in a dead end. The price is
   that it won't cross between solutions that differ in neither features nor cost, while it has another move.
+- **Should it cope with features that are left out?** It takes them on trust. Two moves that change the
+  cost but list no features can circle forever, and moves that list only what they add can fill the
+  runners-up with copies of the best. Coping would mean comparing or hashing whole solutions.
+- **Should it get out of a circle that's longer than the longest tenure?** Only steering can, and it can
+  miss the exit on every lap. A larger `max_extra_tenure` helps. So would steering at uneven times.
+- **Should steering also head away from a feature that's always there?** It doesn't, since the spec only
+  says "toward rarely used features". So it misses a way out that takes several dear removals.
 - **Can a cost be a fraction?** The spec doesn't say. Costs are Ints, since floats drift as their
   differences are added up, and then "beats the best cost" has no exact answer.
 - **Is a move forbidden if it undoes only part of a recent move?** Yes, one banned change is enough.
@@ -23,7 +30,8 @@
 4. The search takes the best move that's available, and never passes up a new best.
 5. The runners-up are the next best solutions visited, in order, with none listed twice.
 6. The trace tells what really happened: replaying its moves gives the same solutions and costs.
-7. The search gets out of a circle, even when my problem is so small that every move is forbidden.
+7. The search gets out of a circle, even when my problem is so small that every move is forbidden, or
+   offers moves that change nothing. The open questions name two kinds of circle that it may not leave.
 
 ## Other rules
 - A move that changes the cost but lists no features is never forbidden, and bans nothing.

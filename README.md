@@ -61,7 +61,10 @@ demo/ plans a round of 60 deliveries. Build it with `stet build demo/main.stet -
 - **A feature** is one thing that a solution may have, such as a road on a route or `(nurse, shift)`.
   It can be any type that a Map's key can. List all that a move adds and removes, since they're how
   the search knows a move's reverse. Two solutions with the same features and the same cost count as
-  one state, and only the first is kept.
+  one state, and only the first is kept. Nothing checks the features. If moves leave some out, the
+  search can circle, or list one solution as several runners-up.
+- **Steering only heads for what a move adds.** To have it try doing without something, make that a
+  feature too, as in `(job, is_anns)`.
 - **Offer only the moves that are legal,** or make the cost say how bad an illegal solution is.
 - In a hot loop, `if not moves.could_win(delta) { continue }` saves working out the features of a move
   that would lose anyway. It doesn't change the search.
@@ -120,7 +123,8 @@ Ties go to the move that was offered first, so the same input always gives the s
 Nearly all of the time goes on looking at moves. bench/ runs the demo's problem with 1,000 stops, or half
 a million moves a step, at about 12 ns a move. With 30 stops, where far more of the moves are forbidden,
 it's about 60 ns. Memory grows with the steps and not with the moves: a million steps take about 200 MB
-with the trace.
+with the trace. Two things grow by the square: a very large pool (200,000 runners-up add 10 to 30 s), and
+a move that both adds and removes thousands of features. So list only what a move changes.
 
 ## What's proved
 
@@ -162,6 +166,7 @@ problems include moves that both add and remove a feature, and solutions that ha
 - Which steps are marked as repeats, and so that the runners-up hold no state twice and miss none. States
   are compared by a 64-bit fingerprint and their cost, so there's a tiny chance that a new one is taken for
   a repeat and left out.
-- That it gets out of circles: it reaches every state of small problems.
+- That it gets out of circles: it reaches every state of small problems. It may never leave a circle of
+  moves that list no features, or one that's longer than the longest tenure.
 - Counting each feature's use, when steering starts and stops, and how the tenure shrinks.
-- Which move is taken when all are forbidden, or when several tie.
+- Which of the moves that change something is taken when all are forbidden, and which when several tie.
