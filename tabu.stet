@@ -179,10 +179,11 @@ pub fn improve<P: Problem>(
   var search = Search.new(problem, start, options)
   ending = search.run(max_steps)
 
-  // The best's cost was checked when it was visited. Without this step, the proof is slow to find.
+  // Without this step, the proof is slow to find.
   prove if options.checks_costs {
     search.pool.best.cost == (old problem).cost(search.pool.best.solution)
   } by {
+    // The best's cost was checked when it was visited.
     history.best_has_its_cost(search.history, old problem, options.checks_costs, search.pool.best)
   }
 
