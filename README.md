@@ -124,7 +124,7 @@ Nearly all of the time goes on looking at moves. bench/ runs the demo's problem 
 a million moves a step, at about 12 ns a move. With 30 stops, where far more of the moves are forbidden,
 it's about 60 ns. Memory grows with the steps and not with the moves: a million steps take about 200 MB
 with the trace. Two things grow by the square: a very large pool (200,000 runners-up add 10 to 30 s), and
-a move that both adds and removes thousands of features. So list only what a move changes.
+a move that lists thousands of unchanged features as both added and removed. So list only what changes.
 
 ## What's proved
 
