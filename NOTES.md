@@ -1,42 +1,45 @@
 # Notes
 
 ## Open questions
-- **Is a move that changes nothing forbidden?** Yes, always, and it's only taken if there's no other kind.
-  That's a move with a delta of 0 that removes just what it adds, if anything. So a banned move may be
-  taken in its place. If it counted as allowed, the search would stand still in a dead end. The price is
-  that it won't cross between solutions that differ in neither features nor cost, while it has another move.
-- **Should it cope with features that are left out?** It takes them on trust. Two moves that change the
-  cost but list no features can circle forever, and moves that list only what they add can fill the
-  runners-up with copies of the best. Coping would mean comparing or hashing whole solutions.
-- **Should it get out of a circle that's longer than the longest tenure?** Only steering can, and it can
-  miss the exit on every lap. A larger `max_extra_tenure` helps. So would steering at uneven times.
-- **Should steering also head away from a feature that's always there?** It doesn't, since the spec only
-  says "toward rarely used features". So it misses a way out that takes several dear removals.
-- **Can a cost be a fraction?** The spec doesn't say. Costs are Ints, since floats drift as their
-  differences are added up, and then "beats the best cost" has no exact answer.
-- **Is a move forbidden if it undoes only part of a recent move?** Yes, one banned change is enough.
-- **Which move is taken when every move is forbidden?** The spec only allows one to be taken. It's
-  the best one that leads to a new state, or else the one whose state was visited longest ago. Taking
-  the cheapest, or the one that's free soonest, can circle forever.
-- **What if a change is banned again while it's still banned?** Each ban runs to its own end, so the
-  change is free once both have ended. A shorter ban never cuts a longer one short.
-- **Does steering count a feature that a move both adds and removes?** Yes, as one that the move adds,
-  by all the steps that the solution has had it for. Leaving such a feature out would be as fair a reading.
+- **May `Search.runners_up()` return a list of its own?** Not while today's programs have to keep working
+  at the same speed, since they get a borrow that costs nothing. With a least difference there's nothing
+  to borrow, as the runners-up are worked out when they're asked for. So a paused search gives them by
+  `alternatives()`, which works with any options, and `runners_up()` panics and says to call that.
 
 ## Rules that must always hold
 1. A forbidden move is taken only if it beats the best cost so far, or if every move is forbidden.
 2. Each ban ends on exactly the step it was set to end.
 3. The solution that I get back is the best one visited, so it's never worse than my start.
 4. The search takes the best move that's available, and never passes up a new best.
-5. The runners-up are the next best solutions visited, in order, with none listed twice.
+5. The runners-up are in order of cost and then of step, with none listed twice. A candidate (the start,
+   or a solution that isn't a repeat) is left out only if it's past the margin, or too near a listed
+   solution that ranks above it, or the list is full of ones that rank above it.
 6. The trace tells what really happened: replaying its moves gives the same solutions and costs.
 7. The search gets out of a circle, even when my problem is so small that every move is forbidden, or
-   offers moves that change nothing. The open questions name two kinds of circle that it may not leave.
+   offers moves that change nothing. README.md names two kinds of circle that it may not leave.
+8. Any two of the solutions that I get back differ by at least the least difference, and each is the very
+   one that its step reached.
+9. Neither the least difference nor the margin changes any step of the search, or the best solution.
 
 ## Other rules
+- The difference between two solutions is the number of features that one has and the other lacks, counted
+  both ways and once for each copy. It follows from what the moves add and remove, and cost plays no part.
+- The runners-up are judged over the whole search so far, from its best so far. One that was crowded out,
+  or too near another, is listed again when a later find makes room for it.
+- The margin leaves out a runner-up that costs more than the best cost plus the margin, exactly, for every
+  cost. A negative margin leaves none.
+- With a least difference of 1 or more, each runner-up lists the features that it has and the best lacks,
+  and those that it lacks and the best has, once for each copy, in the same order on every run.
+- Asking for the runners-up changes nothing, and they don't depend on the trace or on cost checks.
+- With a least difference, memory grows with the moves taken, and not by a solution for each step.
+- A move that changes nothing is always forbidden, and is only taken if there's no other kind. That's a
+  move with a delta of 0 that removes just what it adds, if anything. So the search won't cross between
+  solutions that differ in neither features nor cost, while it has another move.
 - A move that changes the cost but lists no features is never forbidden, and bans nothing.
+- If a change is banned again while it's still banned, it's free once both bans have ended.
 - While steering, a move that adds no feature comes after those that add one, unless it's a new best.
-- A feature that a move both adds and removes is banned both ways, and stays in the solution.
+- A feature that a move both adds and removes is banned both ways, and stays in the solution. Steering
+  counts it as one that the move adds, by all the steps that the solution has had it for.
 - A feature that's added twice counts twice in telling states apart, and is in use until both copies are
   removed. Steering only learns of a copy that the start had when a move removes it.
 - Of solutions that cost the same, the one that was visited first ranks higher.
