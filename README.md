@@ -116,6 +116,7 @@ Ties go to the move that was offered first, so the same input always gives the s
 | `patience` | 100 | After this many steps without a new best, it steers, and then waits as long again. |
 | `steering_steps` | 5 | How long it steers for. 0 turns steering off. |
 | `max_runners_up` | 10 | How many runners-up to keep. |
+| `margin` | none | Leaves out any runner-up that costs more than the best cost plus this. |
 | `target` | none | Stops once the best cost is this or less. |
 | `keeps_trace` | true | Turn it off to save memory on a very long search. |
 | `checks_costs` | true | Checks each step's delta, with a copy of the solution and a call of `cost`. |

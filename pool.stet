@@ -8,12 +8,14 @@ internal type Pool<Solution: Copy + Owned> {
   internal readonly best: Found<Solution>,
   internal readonly runners_up: List<Found<Solution>>,
   internal readonly max_runners_up: Size,
+  internal readonly margin: Int?,
 
   // For the claims: every solution that it was given, whether or not it kept it.
   internal readonly given: ProofOnly<List<Found<Solution>>>,
 }
   claim @runners_up.size <= @max_runners_up
   claim are_in_order(@best, @runners_up)
+  claim every found in @runners_up { not found.is_past(@margin, @best) }
 
   // It holds only what it was given, and nothing twice.
   claim is_among(@best, @given) and every found in @runners_up { is_among(found, @given) }
@@ -22,10 +24,11 @@ internal type Pool<Solution: Copy + Owned> {
     every j in 0..i { @runners_up[j].outranks(@runners_up[i]) }
   }
 
-  // A solution is only left out if the pool is full of better ones.
+  // A solution is only left out if it's past the margin, or the pool is full of better ones.
   claim every found in @given {
     identical(found, @best)
       or is_among(found, @runners_up)
+      or found.is_past(@margin, @best)
       or (@runners_up.size == @max_runners_up
         and @best.outranks(found)
         and every kept in @runners_up { kept.outranks(found) })
@@ -33,6 +36,10 @@ internal type Pool<Solution: Copy + Owned> {
 
 spec fn Found.outranks(self, other: Found<Solution>) -> Bool {
   (@cost, @step) < (other.cost, other.step)
+}
+
+spec fn Found.is_past(self, margin: Int?, best: Found<Solution>) -> Bool {
+  margin is some(extra) and @cost > best.cost + extra
 }
 
 spec fn is_among<Solution: Copy + Owned>(found: Found<Solution>, list: [Found<Solution>]) -> Bool {
@@ -48,9 +55,17 @@ internal spec fn are_in_order<Solution: Copy + Owned>(
   }
 }
 
-internal fn Pool.new(take start: Found<Solution>, max_runners_up: Size) -> Pool<Solution> {
+internal fn is_within(margin: Int?, best_cost: Int, cost: Int) -> Bool {
+  if margin is some(extra) { cost <= i128(best_cost) + extra } else { true }
+}
+
+internal fn Pool.new(
+  take start: Found<Solution>,
+  max_runners_up: Size,
+  margin: Int?,
+) -> Pool<Solution> {
   spec given = [start]
-  Pool { best: start, runners_up: [], max_runners_up, given: proof_only(given) }
+  Pool { best: start, runners_up: [], max_runners_up, margin, given: proof_only(given) }
 }
 
 // Keeps a copy of a solution that's being visited for the first time, if it's cheap enough.
@@ -61,11 +76,14 @@ internal fn Pool.add(edit self, solution: Solution, cost: Int, step: Size) {
     @best,
     if cost < old @best.cost { Found { solution, cost, step } } else { old @best },
   )
-  claim @max_runners_up == old @max_runners_up
+  claim @max_runners_up == old @max_runners_up and @margin == old @margin
 
   if cost < @best.cost {
     @runners_up.insert(0, replace(edit @best, Found { solution, cost, step }))
-  } else {
+
+    // The best only gets cheaper, so a solution that's past the margin never comes back within it.
+    @runners_up.truncate(@runners_up.partition_point(found => is_within(@margin, cost, found.cost)))
+  } else if is_within(@margin, @best.cost, cost) {
     at = @runners_up.partition_point(found => found.cost <= cost)
     if at < @max_runners_up { @runners_up.insert(at, Found { solution, cost, step }) }
   }

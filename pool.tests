@@ -1,7 +1,13 @@
-test "the pool holds the start of a stable sort by cost" (start: i8, costs: List<i8>, room: u8) {
+test "the pool holds the start of a stable sort by cost" (
+  start: i8,
+  costs: List<i8>,
+  room: u8,
+  margin: i8?,
+) {
   max_runners_up = room % 5
   first = Found { solution: "start", cost: start, step: 0 }
-  var pool = Pool<Text>.new(first, max_runners_up), all: List<Found<Text>> = [first]
+  var pool = Pool<Text>.new(first, max_runners_up, margin.map(extra => Int(extra)))
+  var all: List<Found<Text>> = [first]
   for at, cost in costs {
     pool.add("solution {at}", cost, at + 1)
     all.push(Found { solution: "solution {at}", cost, step: at + 1 })
@@ -9,5 +15,7 @@ test "the pool holds the start of a stable sort by cost" (start: i8, costs: List
 
   all.sort_by(found => found.cost)
   expect pool.best == all[0]
-  expect pool.runners_up == all[1..].first_items(max_runners_up)
+  limit = if margin is some(extra) { all[0].cost + extra } else { Int.max_value() }
+  expect pool.runners_up
+    == all[1..].filter(found => found.cost <= limit).first_items(max_runners_up)
 }

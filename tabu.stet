@@ -51,6 +51,8 @@ pub data Options {
   // Checks the delta of each move that's taken, at the price of a copy of the solution and a call
   // of `cost`. Without this, a wrong delta silently makes every later cost wrong.
   checks_costs: Bool = true,
+  // Leaves out any runner-up that costs more than the best cost plus this.
+  margin: Int? = none,
 }
 
 // One decision.
@@ -168,6 +170,10 @@ pub fn improve<P: Problem>(
       and result.runners_up.size <= options.max_runners_up
   }
 
+  claim if succeeds and options.margin is some(margin) {
+    every found in result.runners_up { found.cost - result.best.cost <= margin }
+  }
+
   claim if succeeds {
     result.trace.size == if options.keeps_trace { result.steps } else { 0 }
   }
@@ -239,7 +245,7 @@ pub type Search<P: Problem> {
   // The runners-up are chosen from every solution that wasn't taken for a repeat.
   claim identical(@pool.given, @history.first_visits())
   claim every found in @pool.given { found.step <= @steps }
-  claim @pool.max_runners_up == @options.max_runners_up
+  claim @pool.max_runners_up == @options.max_runners_up and @pool.margin == @options.margin
   claim @trace.size == if @options.keeps_trace { @steps } else { 0 }
 
   // Every step so far has kept to the options, and nothing is forgotten between steps.
@@ -277,7 +283,7 @@ pub fn Search.new(
     tenure,
     states,
     usage,
-    pool: Pool.new(best, options.max_runners_up),
+    pool: Pool.new(best, options.max_runners_up, options.margin),
     current: start,
     cost,
     steps: 0,

@@ -85,6 +85,17 @@ fn Model.ranking(self) -> List<Found<Int>> {
   all.sorted_by(found => found.cost)
 }
 
+fn Model.runners_up(self) -> List<Found<Int>> {
+  ranking = @ranking()
+  var listed = List<Found<Int>>()
+  for found in ranking[1..] {
+    if @options.margin is some(margin) and found.cost - ranking[0].cost > margin { continue }
+    if listed.size < @options.max_runners_up { listed.push(found) }
+  }
+
+  listed
+}
+
 fn Model.best(self) -> Found<Int> {
   step = @path.find_min_by(bits => @problem.costs[bits]) else panic("a path has a start")
   Found { solution: @path[step], cost: @problem.costs[@path[step]], step }
@@ -193,7 +204,7 @@ fn compare(
   outcome = improve(problem, start, max_steps, options)
   expect outcome.trace == model.trace and outcome.steps == model.trace.size
   expect outcome.best == ranking[0]
-  expect outcome.runners_up == ranking[1..].first_items(options.max_runners_up)
+  expect outcome.runners_up == model.runners_up()
   expect outcome.ending
     == if ranking[0].cost <= target {
       :reached_target
@@ -211,6 +222,7 @@ fn compare(
 type Start = Int where 0 <= it < 1 << feature_count
 type Steps = Int where 0 <= it <= 60
 type Few = Int where 0 <= it <= 8
+type Margin = Int where -2 <= it <= 40
 
 test "it agrees with the model" (
   seed: Int,
@@ -226,6 +238,7 @@ test "it agrees with the model" (
   max_runners_up: Few,
   target: i8?,
   checks_costs: Bool,
+  margin: Margin?,
 ) {
   options = Options {
     tenure,
@@ -236,6 +249,7 @@ test "it agrees with the model" (
     max_runners_up,
     target: target.map(cost => Int(cost)),
     checks_costs,
+    margin: margin.map(extra => Int(extra)),
   }
 
   _ = compare(landscape(seed, reaches_twins, keeps_features), start, max_steps, options)
