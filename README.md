@@ -65,6 +65,9 @@ demo/ plans a round of 60 deliveries. Build it with `stet build demo/main.stet -
   search can circle, or list one solution as several runners-up.
 - **Steering only heads for what a move adds.** To have it try doing without something, make that a
   feature too, as in `(job, is_anns)`.
+- **A move has to do the same thing to the same solution every time,** if you set a least difference. The
+  runners-up are then made by applying the moves again from the start. To choose at random, do it in
+  `offer_moves`, and put what you chose in the move.
 - **Offer only the moves that are legal,** or make the cost say how bad an illegal solution is.
 - In a hot loop, `if not moves.could_win(delta) { continue }` saves working out the features of a move
   that would lose anyway. It doesn't change the search.
@@ -76,7 +79,8 @@ demo/ plans a round of 60 deliveries. Build it with `stet build demo/main.stet -
 | Field | What it holds |
 |-|-|
 | `best` | The cheapest `solution` visited, its `cost`, and the `step` that reached it. The start is step 0. |
-| `runners_up` | The next cheapest states in the same form, cheapest first. |
+| `runners_up` | The next cheapest states that the margin and the least difference allow, in the same form, cheapest first. |
+| `alternatives` | With a least difference, the same runners-up, each with what it `has` and `lacks` next to the best. Otherwise it's empty. |
 | `trace` | A `Step` for each move: what it changed, why it could be taken, and when its bans end. |
 | `steps`, `ending` | How many steps it took, and why it stopped: `:out_of_steps`, `:reached_target` or `:no_moves`. |
 
@@ -85,7 +89,9 @@ It fails with `:wrong_delta` if a move that it takes doesn't change the cost by 
 
 To watch a search or stop it by the clock, make a `Search`. `run(n)` takes up to n more steps, and
 `step()` takes one and returns it, even past the target. Between calls you can read `current`, `cost`,
-`steps`, `trace`, `best()` and `runners_up()`.
+`steps`, `trace`, `best()` and `runners_up()`. With a least difference, call `alternatives()` for the
+runners-up, since `runners_up()` has no list to lend and panics. `alternatives()` also works without one,
+but then `has` and `lacks` aren't known, and are empty.
 
 ```stet
 var search = tabu.Search.new(jobs, start)
@@ -116,6 +122,7 @@ Ties go to the move that was offered first, so the same input always gives the s
 | `patience` | 100 | After this many steps without a new best, it steers, and then waits as long again. |
 | `steering_steps` | 5 | How long it steers for. 0 turns steering off. |
 | `max_runners_up` | 10 | How many runners-up to keep. |
+| `least_difference` | 0 | Each runner-up differs by at least this many features from the best and from those before it. |
 | `margin` | none | Leaves out any runner-up that costs more than the best cost plus this. |
 | `target` | none | Stops once the best cost is this or less. |
 | `keeps_trace` | true | Turn it off to save memory on a very long search. |

@@ -5,6 +5,7 @@ pub module
 
 import ./bans { Bans }
 import ./history { History, Menu, Turn }
+import ./journal { Journal }
 import ./moves as choosing { Choice, Offer, Situation }
 import ./pool { Pool }
 import ./states { States }
@@ -13,6 +14,10 @@ import ./usage { Usage }
 
 pub type Moves<Move: Copy + Owned, Feature: Key + Copy + Owned> = choosing.Moves<Move, Feature>
 pub type Found<Solution: Copy + Owned> = pool.Found<Solution>
+
+pub type Alternative<Solution: Copy + Owned, Feature: Key + Copy + Owned> =
+  journal.Alternative<Solution, Feature>
+
 pub type Reason = choosing.Reason
 
 // What you supply. A lower cost is better.
@@ -28,6 +33,8 @@ pub trait Problem {
   // Calls `moves.offer` for each move that can be made from this solution.
   offer_moves(self, solution: Self.Solution, edit moves: Moves<Self.Move, Self.Feature>)
 
+  // With a least difference, the runners-up are made by applying the moves again. So a move has to
+  // do the same thing to the same solution every time.
   apply(self, edit solution: Self.Solution, move: Self.Move)
 }
 
@@ -53,6 +60,8 @@ pub data Options {
   checks_costs: Bool = true,
   // Leaves out any runner-up that costs more than the best cost plus this.
   margin: Int? = none,
+  // Each runner-up differs by at least this many features from the best and from those before it.
+  least_difference: Size = 0,
 }
 
 // One decision.
@@ -92,11 +101,13 @@ pub type Ending = out_of_steps | reached_target | no_moves
 
 pub data Outcome<P: Problem> {
   best: Found<P.Solution>,
-  // The next cheapest states that were visited, cheapest first.
+  // The next cheapest states that the margin and the least difference allow, cheapest first.
   runners_up: List<Found<P.Solution>>,
   trace: List<Step<P.Move, P.Feature>>,
   steps: Size,
   ending: Ending,
+  // With a least difference, the same runners-up, and how each differs from the best.
+  alternatives: List<Alternative<P.Solution, P.Feature>> = [],
 }
 
 // A mistake in a Problem. The search is left as it was before that step.
@@ -127,7 +138,9 @@ pub fn improve<P: Problem>(
     any done: Search<P> {
       done.began_with(old problem, old start, options)
         and identical(result.best, done.pool.best)
-        and identical(result.runners_up, done.pool.runners_up)
+        and (if options.least_difference == 0 {
+          identical(result.runners_up, done.pool.runners_up)
+        })
         and identical(result.trace, done.trace)
         and result.steps == done.steps
         and if result.ending == :no_moves { done.has_no_move() }
@@ -193,12 +206,19 @@ pub fn improve<P: Problem>(
     history.best_has_its_cost(search.history, old problem, options.checks_costs, search.pool.best)
   }
 
+  has_alternatives = options.least_difference > 0
+  alternatives = if has_alternatives { search.alternatives() } else { [] }
   Outcome {
     best: search.best(),
-    runners_up: search.runners_up(),
+    runners_up: if has_alternatives {
+      alternatives.map(other => other.found())
+    } else {
+      search.runners_up()
+    },
     trace: search.trace,
     steps: search.steps,
     ending,
+    alternatives,
   }
 }
 
@@ -211,6 +231,8 @@ pub type Search<P: Problem> {
   states: States<P.Feature>,
   usage: Usage<P.Feature>,
   pool: Pool<P.Solution>,
+  // With a least difference, the runners-up come from here, and the pool keeps just the best.
+  journal: Journal<P>?,
   pub readonly current: P.Solution,
   pub readonly cost: Int,
   pub readonly steps: Size,
@@ -245,7 +267,9 @@ pub type Search<P: Problem> {
   // The runners-up are chosen from every solution that wasn't taken for a repeat.
   claim identical(@pool.given, @history.first_visits())
   claim every found in @pool.given { found.step <= @steps }
-  claim @pool.max_runners_up == @options.max_runners_up and @pool.margin == @options.margin
+  claim (@journal is none) == (@options.least_difference == 0)
+  claim if @journal is none { @pool.max_runners_up == @options.max_runners_up }
+  claim @pool.margin == @options.margin
   claim @trace.size == if @options.keeps_trace { @steps } else { 0 }
 
   // Every step so far has kept to the options, and nothing is forgotten between steps.
@@ -276,6 +300,7 @@ pub fn Search.new(
   states = States<P.Feature>.new(cost)
   usage = Usage<P.Feature>.new()
   spec learned = (tenure, states, usage)
+  has_journal = options.least_difference > 0
   Search {
     problem,
     options,
@@ -283,7 +308,8 @@ pub fn Search.new(
     tenure,
     states,
     usage,
-    pool: Pool.new(best, options.max_runners_up, options.margin),
+    pool: Pool.new(best, if has_journal { 0 } else { options.max_runners_up }, options.margin),
+    journal: if has_journal { Journal<P>.new(start, cost) } else { none },
     current: start,
     cost,
     steps: 0,
@@ -301,8 +327,29 @@ pub fn Search.best(self) -> read Found<P.Solution> {
   @pool.best
 }
 
-// The next cheapest states so far, cheapest first.
-pub fn Search.runners_up(self) -> [Found<P.Solution>] { @pool.runners_up }
+// The next cheapest states so far, cheapest first. A search with a least difference has none to
+// lend, since it doesn't keep them, so call `alternatives` on that.
+pub fn Search.runners_up(self) -> [Found<P.Solution>] {
+  if @journal is not none {
+    panic("with a least difference, call alternatives() for the runners-up")
+  }
+
+  @pool.runners_up
+}
+
+// The runners-up so far, with any options. With a least difference, each says how it differs from
+// the best so far, and finding each takes a pass over all the steps. Without one, `has` and `lacks`
+// aren't known, and are empty.
+pub fn Search.alternatives(self) -> List<Alternative<P.Solution, P.Feature>> {
+  if @journal is some(kept) { return kept.alternatives(@problem, @pool.best, @options) }
+  @pool.runners_up.map(found => Alternative {
+    solution: found.solution,
+    cost: found.cost,
+    step: found.step,
+    has: [],
+    lacks: [],
+  })
+}
 
 // Takes up to `max_steps` more steps. It can be called again, and carries on as if it hadn't
 // stopped.
@@ -458,6 +505,7 @@ pub fn Search.step(edit self) -> Step<P.Move, P.Feature>? fails Error {
   @history = proof_only(@history.then(turn))
   @learned = proof_only((@tenure, @states, @usage))
 
+  if edit @journal is some(kept) { kept.record(step) }
   if @options.keeps_trace { @trace.push(step) }
   step
 }

@@ -2,7 +2,7 @@
 // every solution in a list, and shares no code with the package.
 
 import random
-import tabu { Found, Moves, Options, Outcome, Problem, Reason, Step, improve }
+import tabu { Found, Moves, Options, Outcome, Problem, Reason, Search, Step, improve }
 
 const feature_count = 6
 const bit_count = feature_count + 1
@@ -21,6 +21,8 @@ fn Change.removes(self, bits: Int) -> List<Int> { features_of((@flips & bits) | 
 fn features_of(bits: Int) -> List<Int> {
   List.filled_by(feature_count, at => at).filter(at => (bits >> at) & 1 == 1)
 }
+
+fn difference(bits: Int, other: Int) -> Int { features_of(bits ^ other).size }
 
 fn Landscape.state(self, bits: Int) -> (Int, Int) { (bits % (1 << feature_count), @costs[bits]) }
 
@@ -90,6 +92,12 @@ fn Model.runners_up(self) -> List<Found<Int>> {
   var listed = List<Found<Int>>()
   for found in ranking[1..] {
     if @options.margin is some(margin) and found.cost - ranking[0].cost > margin { continue }
+    if ([ranking[0]].list() + listed).any(
+      above => difference(above.solution, found.solution) < @options.least_difference
+    ) {
+      continue
+    }
+
     if listed.size < @options.max_runners_up { listed.push(found) }
   }
 
@@ -205,6 +213,15 @@ fn compare(
   expect outcome.trace == model.trace and outcome.steps == model.trace.size
   expect outcome.best == ranking[0]
   expect outcome.runners_up == model.runners_up()
+  expect outcome.alternatives.size
+    == if options.least_difference > 0 { outcome.runners_up.size } else { 0 }
+  for at, other in outcome.alternatives {
+    expect Found { solution: other.solution, cost: other.cost, step: other.step }
+      == outcome.runners_up[at]
+    expect other.has.sorted() == features_of(other.solution & ~outcome.best.solution)
+    expect other.lacks.sorted() == features_of(outcome.best.solution & ~other.solution)
+  }
+
   expect outcome.ending
     == if ranking[0].cost <= target {
       :reached_target
@@ -239,6 +256,7 @@ test "it agrees with the model" (
   target: i8?,
   checks_costs: Bool,
   margin: Margin?,
+  least_difference: Few,
 ) {
   options = Options {
     tenure,
@@ -250,6 +268,7 @@ test "it agrees with the model" (
     target: target.map(cost => Int(cost)),
     checks_costs,
     margin: margin.map(extra => Int(extra)),
+    least_difference,
   }
 
   _ = compare(landscape(seed, reaches_twins, keeps_features), start, max_steps, options)
@@ -300,6 +319,18 @@ test "it agrees with the model on solutions that have the same features" {
   expect to_twins.any(step => step.repeats == step.number - 1)
 }
 
+test "it agrees with the model on runners-up that have to differ" {
+  options = Options {
+    least_difference: each(1..=4),
+    margin: each(none, 15),
+    max_runners_up: each(2, 40),
+  }
+
+  for seed in 0..10 {
+    _ = compare(landscape(seed, reaches_twins: true, keeps_features: true), seed, 60, options)
+  }
+}
+
 test "it agrees with the model for thousands of steps" {
   set_time_limit(120s)
   var problem = landscape(1, reaches_twins: true, keeps_features: true)
@@ -327,4 +358,25 @@ test "offering moves that change nothing doesn't change the search" (
   options = Options { tenure, patience }
   outcome = improve(plain, start, 60, options)
   expect improve(padded, start, outcome.steps, options).trace == outcome.trace
+}
+
+test "a paused search lists what a shorter one would, and no option or question changes a step" (
+  seed: Int,
+  start: Start,
+  least_difference: Few,
+  margin: Margin?,
+) {
+  problem = landscape(seed, reaches_twins: true, keeps_features: true)
+  options = Options {
+    least_difference: least_difference % 4,
+    margin: margin.map(extra => Int(extra)),
+  }
+
+  var search = Search.new(problem, start, options), plain = Search.new(problem, start)
+  for _ in 0..30 {
+    expect search.alternatives()
+        .map(other => Found { solution: other.solution, cost: other.cost, step: other.step })
+      == improve(problem, start, search.steps, options).runners_up
+    expect search.step() == plain.step() and search.best() == plain.best()
+  }
 }

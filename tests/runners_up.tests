@@ -1,6 +1,8 @@
 // Which solutions are listed as runners-up, on problems that offer one move at a time.
 
-import tabu { Options, improve }
+import sim
+import tabu { Alternative, Moves, Options, Problem, Search, improve }
+import tasks
 import ./problems { Link, Network }
 
 // Each place is given by its features and its cost, and is reached on the step of the same number.
@@ -27,13 +29,37 @@ fn downhill() -> Network {
   walk([("", 50), ("a", 40), ("ab", 30), ("abc", 20), ("abcd", 10)])
 }
 
-// The steps of the runners-up, which mustn't depend on the trace or on cost checks.
-fn listed(problem: Network, options: Options) -> List<Int> {
+// The runners-up mustn't depend on the trace or on cost checks, or on how they're asked for.
+fn alternatives(problem: Network, options: Options) -> List<Alternative<Int, Char>> {
+  var search = Search.new(problem, 0, options)
+  _ = search.run(99)
+  others = search.alternatives()
   outcome = improve(problem, 0, 99, options)
   bare = improve(problem, 0, 99, Options { ..options, keeps_trace: false, checks_costs: false })
   expect bare == tabu.Outcome { ..outcome, trace: [] }
   expect outcome.runners_up.all(found => found.solution == found.step)
-  outcome.runners_up.map(found => Int(found.step))
+  expect outcome.runners_up == others.map(other => tabu.Found {
+    solution: other.solution,
+    cost: other.cost,
+    step: other.step,
+  })
+
+  expect outcome.alternatives == if options.least_difference > 0 { others } else { [] }
+  others
+}
+
+fn listed(problem: Network, options: Options) -> List<Int> {
+  alternatives(problem, options).map(other => Int(other.step))
+}
+
+// Gives each runner-up's step, with a + before each feature that it has and a - before each that it
+// lacks.
+fn described(others: [Alternative<Int, Char>]) -> List<Text> {
+  others.map(other => {
+    has = other.has.sorted().map(feature => " +{feature}")
+    lacks = other.lacks.sorted().map(feature => " -{feature}")
+    "{other.step}{(has + lacks).join("")}"
+  })
 }
 
 test "a margin leaves out what costs more than the best plus the margin" {
@@ -45,14 +71,91 @@ test "a margin leaves out what costs more than the best plus the margin" {
 
 test "a margin of 0 keeps a tie, and a negative one doesn't" {
   tied = walk([("", 5), ("a", 6), ("ab", 5)])
-  expect listed(tied, Options { margin: 0 }) == [2]
-  expect listed(tied, Options { margin: each(-1, Int.min_value()) }) == []
+  least_difference = each(0, 2)
+  expect listed(tied, Options { margin: 0, least_difference }) == [2]
+  expect listed(tied, Options { margin: each(-1, Int.min_value()), least_difference }) == []
 }
 
 test "a margin is exact at the ends of an Int's range" {
   (lowest, highest) = (Int.min_value(), Int.max_value())
-  options = Options { margin: highest }
+  options = Options { margin: highest, least_difference: each(0, 1) }
   expect listed(walk([("", highest), ("a", -1), ("ab", lowest)]), options) == [1]
   expect listed(walk([("", highest), ("a", 0), ("ab", lowest)]), options) == []
   expect listed(downhill(), options) == [3, 2, 1, 0]
+}
+
+test "the runners-up are at least the least difference apart" {
+  expect described(alternatives(downhill(), Options { least_difference: 2 }))
+    == ["2 -c -d", "0 -a -b -c -d"]
+  expect listed(downhill(), Options { least_difference: 4 }) == [0]
+  expect listed(downhill(), Options { least_difference: 5 }) == []
+  expect listed(downhill(), Options { least_difference: 2, max_runners_up: 0 }) == []
+}
+
+test "a later find makes room for a solution that was crowded out or too near" {
+  max_runners_up = each(1, 10)
+  options = Options { least_difference: 2, max_runners_up, keeps_trace: each(true, false) }
+  var search = Search.new(downhill(), 0, options)
+  expect search.alternatives().is_empty()
+  _ = search.run(3)
+  expect search.best().step == 3 and described(search.alternatives()) == ["1 -b -c"]
+  _ = search.step()
+  both: List<Text> = ["2 -c -d", "0 -a -b -c -d"]
+  expect described(search.alternatives()) == both.first_items(max_runners_up)
+}
+
+test "a margin works with a least difference" {
+  expect listed(downhill(), Options { least_difference: 2, margin: 20 }) == [2]
+  expect listed(downhill(), Options { least_difference: 2, margin: 19 }) == []
+}
+
+test "a solution that's far from the best is left out if it's near an earlier runner-up" {
+  uphill = walk([("", 0), ("a", 9), ("ab", 5), ("abc", 5), ("bc", 5)])
+  expect described(alternatives(uphill, Options { least_difference: 2 })) == ["2 +a +b", "4 +b +c"]
+}
+
+test "each copy of a feature counts, and cost doesn't" {
+  links: List<Link> = [
+    Link { from: 0, to: 1, adds: ['a', 'a'], removes: ['x'] },
+    Link { from: 1, to: 2, adds: ['a'], removes: ['a'] },
+  ]
+
+  copies = Network { costs: [1, 2, 3], links }
+  expect described(alternatives(copies, Options { least_difference: each(1, 3) })) == ["1 +a +a -x"]
+  expect listed(copies, Options {}) == [1, 2]
+  expect listed(copies, Options { least_difference: 4 }) == []
+}
+
+// A Network whose moves to one place promise the wrong cost.
+data Mispriced { network: Network, place: Int }
+
+Mispriced is Problem {
+  Solution = Int
+  Move = Int
+  Feature = Char
+
+  fn cost(self, place: Int) -> Int { @network.cost(place) + Int(place == @place) }
+
+  fn offer_moves(self, place: Int, edit moves: Moves<Int, Char>) {
+    @network.offer_moves(place, edit moves)
+  }
+
+  fn apply(self, edit place: Int, to: Int) { place = to }
+}
+
+test "a step that fails changes no runner-up" {
+  problem = Mispriced { network: walk([("", 5), ("a", 3), ("", 5), ("bc", 1)]), place: 3 }
+  var search =
+    Search.new(problem, 0, Options { least_difference: 1, keeps_trace: each(true, false) })
+  _ = search.run(2)
+  before = search.alternatives()
+  expect search.best().step == 1 and described(before) == ["0 -a"]
+  expect search.step() fails :wrong_delta(3, 1, 2)
+  expect search.best().step == 1 and search.alternatives() == before
+}
+
+test "a search with a least difference won't lend runners-up that ignore it" {
+  search = Search.new(downhill(), 0, Options { least_difference: 1 })
+  sim.allow_panics(1)
+  expect tasks.isolated(() => search.runners_up().size) fails tasks.StopReport { .. }
 }
