@@ -51,8 +51,8 @@ fn main() {
 }
 ```
 
-demo/ plans a round of 60 deliveries. Build it with `stet build demo/main.stet -o tmp/demo`, and run
-`tmp/demo`.
+demo/ plans a round of 60 deliveries, and shows three alternatives to it. Build it with
+`stet build demo/main.stet -o tmp/demo`, and run `tmp/demo`.
 
 ## Describing a problem
 
@@ -99,6 +99,36 @@ deadline = Clock.monotonic() + 100ms
 while Clock.monotonic() < deadline and search.run(100) == :out_of_steps {}
 Console.print("{search.best().cost} after {search.steps} steps")
 ```
+
+## Runners-up that are real alternatives
+
+Left alone, the runners-up are mostly the best solution with a small slip in it. To get ones that are
+worth turning to, set a least difference, and a margin if there's a limit to what you'd pay.
+
+```stet
+options = tabu.Options { max_runners_up: 3, least_difference: 4, margin: 10 }
+outcome = tabu.improve(jobs, start, max_steps: 100, options)
+for other in outcome.alternatives {
+  extra = other.cost - outcome.best.cost
+  Console.print("For {extra} more, Ann takes {other.has} and gives up {other.lacks}")
+}
+```
+
+The difference between two solutions is the number of features that one has and the other lacks, counted
+both ways and once for each copy. The candidates are the start and each solution that isn't a repeat, by
+cost and then by step. The first is the best, and a later one is a runner-up if it's within the margin and
+differs enough from the best and from every runner-up before it. That's judged over the whole search so
+far, so a paused search's runners-up may go and come back. Neither option changes a step, or the best.
+
+- **To choose the least difference,** ask how many things have to change before you'd call it another
+  plan, and count the features that makes. Moving an exam or swapping a road removes one and adds one, so
+  "10 other roads" is 20. Go well above what one move changes, or the best's neighbors still get in. A
+  fifth of the plan is a fair first try. If too few are listed, lower it or search for longer, since only
+  solutions that the search visited can be listed.
+- **To choose the margin,** ask how much more you'd pay for another plan, in your cost's own units. It's
+  an amount and not a percentage, so for 5%, take that of a short search's best cost. Try without one
+  first, and look at the extra costs. With a large least difference and no margin, the list may end with
+  poor solutions from the first steps. A margin of 0 keeps only ties, and a negative one keeps nothing.
 
 ## How it decides
 

@@ -26,3 +26,25 @@ test "a round that's driven backward is the same state" {
   outcome = tabu.improve(Town.scattered(5, seed: 1), [0, 1, 2, 3, 4], 500, options)
   expect outcome.runners_up.size == 11
 }
+
+fn roads_of(route: [Int]) -> Set<Road> {
+  Set.of(List.filled_by(route.size, at => road(route[at], route[(at + 1) % route.size])))
+}
+
+test "each alternative changes the roads that it says, and enough of them" {
+  town = Town.scattered(20, seed: each(0..3))
+  options = tabu.Options { max_runners_up: 4, least_difference: 10 }
+  outcome = tabu.improve(town, List.filled_by(20, stop => stop), 300, options)
+  expect outcome.alternatives.size == 4
+
+  best = roads_of(outcome.best.solution)
+  var above: List<Set<Road>> = [best]
+  for other in outcome.alternatives {
+    roads = roads_of(other.solution)
+    expect other.cost == town.cost(other.solution)
+    expect Set.of(other.has) == roads.difference(best)
+      and Set.of(other.lacks) == best.difference(roads)
+    expect above.all(earlier => roads.difference(earlier).size >= 5)
+    above.push(roads)
+  }
+}
