@@ -1,6 +1,6 @@
-// Times the search on a large neighborhood, and on a very long run.
+// Times the search on a large neighborhood, and on a very long run, and times finding alternatives.
 
-import tabu { Options }
+import tabu { Options, Search }
 import ../demo/route { Town }
 
 fn time(stop_count: Size, max_steps: Size, options: Options) {
@@ -15,7 +15,20 @@ fn time(stop_count: Size, max_steps: Size, options: Options) {
   Log.line("  in {elapsed}, or {each_move} ns a move")
 }
 
+fn time_alternatives(stop_count: Size, max_steps: Size, options: Options) {
+  town = Town.scattered(stop_count, seed: 1)
+  var search = Search.new(town, List.filled_by(stop_count, stop => stop), options)
+  _ = search.run(max_steps)
+  began = Clock.monotonic()
+  others = search.alternatives()
+  elapsed = Clock.monotonic() - began
+
+  Console.print("Alternatives after {search.steps} steps: {others.map(other => other.cost)} m")
+  Log.line("  in {elapsed}")
+}
+
 fn main() {
   time(1000, 3000, Options {})
   time(30, 1_000_000, Options {})
+  time_alternatives(30, 1_000_000, Options { least_difference: 20, keeps_trace: false })
 }
