@@ -43,6 +43,8 @@ spec fn Changes.copies_by_number(self, step: Int, number: Size) -> Int {
 
 // The difference between two steps' solutions. The list has each feature that has changed, once.
 internal spec fn Changes.difference(self, step: Int, other: Int) -> Int {
+  claim step != other or result == 0
+
   @numbering.features.sum(feature => (@copies(step, feature) - @copies(other, feature)).abs())
 }
 

@@ -6,8 +6,9 @@
 part proofs/history
 
 import ./bans { Bans }
+import ./changes { Changes }
 import ./moves { Choice, Moves, Offer, Situation }
-import ./pool { Found }
+import ./pool { Found, is_among }
 import ./states { changes_nothing }
 import ./tabu { Options, Problem, Step }
 
@@ -191,6 +192,82 @@ internal spec fn History.has_best(self, best: Found<P.Solution>) -> Bool {
 
 internal spec fn History.first_visits(self) -> [Found<P.Solution>] {
   [@start] + @turns.filter(turn => turn.step.repeats is none).map(turn => turn.reached())
+}
+
+internal spec fn History.is_numbered(self) -> Bool {
+  @start.step == 0 and every at, turn in @turns { turn.step.number == at + 1 }
+}
+
+// How many more copies of a feature this step's solution has than the start.
+internal spec fn History.copies(self, step: Int, feature: P.Feature) -> Int {
+  if not (0 <= step <= @turns.size) { return 0 }
+  @turns[..step].sum(turn => turn.step.adds.count_of(feature) - turn.step.removes.count_of(feature))
+}
+
+// Whether these changes count each feature as the steps do, and so give the true differences.
+internal spec fn History.has_made(self, changes: Changes<P.Feature>) -> Bool {
+  changes.steps() == @turns.size and every feature: P.Feature {
+    every step in 0..=@turns.size { changes.copies(step, feature) == @copies(step, feature) }
+  }
+}
+
+// Whether these are the features that one step's solution has and another's lacks, once for each
+// copy.
+internal spec fn History.has_only(self, step: Int, other: Int, features: [P.Feature]) -> Bool {
+  every feature: P.Feature {
+    features.count_of(feature) == max(@copies(step, feature) - @copies(other, feature), 0)
+  }
+}
+
+// Whether these are the runners-up that a least difference calls for.
+internal spec fn History.has_runners_up(
+  self,
+  best: Found<P.Solution>,
+  runners_up: [Found<P.Solution>],
+  options: Options,
+  changes: Changes<P.Feature>,
+) -> Bool {
+  spec least = options.least_difference
+
+  @has_made(changes)
+    and runners_up.size <= options.max_runners_up
+    // Each is the very one that its step reached, and they're in order and far enough apart.
+    and (every found in runners_up {
+      is_among(found, @first_visits())
+        and not found.is_past(options.margin, best)
+        and best.outranks(found)
+        and changes.difference(found.step, best.step) >= least
+    })
+    and (every i in 0..runners_up.size {
+      every j in 0..i {
+        runners_up[j].outranks(runners_up[i])
+          and changes.difference(runners_up[i].step, runners_up[j].step) >= least
+      }
+    })
+    and every found in @first_visits() {
+      is_accounted_for<P>(found, best, runners_up, options, changes)
+    }
+}
+
+// A candidate is left out only if it's past the margin, or too near a listed solution that ranks
+// above it, or the list is full of ones that rank above it.
+internal spec fn is_accounted_for<P: Problem>(
+  found: Found<P.Solution>,
+  best: Found<P.Solution>,
+  runners_up: [Found<P.Solution>],
+  options: Options,
+  changes: Changes<P.Feature>,
+) -> Bool {
+  found.step == best.step
+    or (any listed in runners_up { listed.step == found.step })
+    or found.is_past(options.margin, best)
+    or changes.difference(found.step, best.step) < options.least_difference
+    or (any listed in runners_up {
+      listed.outranks(found)
+        and changes.difference(found.step, listed.step) < options.least_difference
+    })
+    or (runners_up.size == options.max_runners_up
+      and every listed in runners_up { listed.outranks(found) })
 }
 
 // How many steps the latest bans were set to last.

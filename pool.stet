@@ -34,15 +34,18 @@ internal type Pool<Solution: Copy + Owned> {
         and every kept in @runners_up { kept.outranks(found) })
   }
 
-spec fn Found.outranks(self, other: Found<Solution>) -> Bool {
+internal spec fn Found.outranks(self, other: Found<Solution>) -> Bool {
   (@cost, @step) < (other.cost, other.step)
 }
 
-spec fn Found.is_past(self, margin: Int?, best: Found<Solution>) -> Bool {
+internal spec fn Found.is_past(self, margin: Int?, best: Found<Solution>) -> Bool {
   margin is some(extra) and @cost > best.cost + extra
 }
 
-spec fn is_among<Solution: Copy + Owned>(found: Found<Solution>, list: [Found<Solution>]) -> Bool {
+internal spec fn is_among<Solution: Copy + Owned>(
+  found: Found<Solution>,
+  list: [Found<Solution>],
+) -> Bool {
   any other in list { identical(found, other) }
 }
 

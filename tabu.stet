@@ -138,9 +138,8 @@ pub fn improve<P: Problem>(
     any done: Search<P> {
       done.began_with(old problem, old start, options)
         and identical(result.best, done.pool.best)
-        and (if options.least_difference == 0 {
-          identical(result.runners_up, done.pool.runners_up)
-        })
+        and done.has_runners_up(result.runners_up)
+        and done.has_differences(result.alternatives)
         and identical(result.trace, done.trace)
         and result.steps == done.steps
         and if result.ending == :no_moves { done.has_no_move() }
@@ -183,6 +182,10 @@ pub fn improve<P: Problem>(
       and result.runners_up.size <= options.max_runners_up
   }
 
+  claim if succeeds and options.least_difference > 0 {
+    identical(result.runners_up, result.alternatives.map(other => other.found()))
+  }
+
   claim if succeeds and options.margin is some(margin) {
     every found in result.runners_up { found.cost - result.best.cost <= margin }
   }
@@ -198,6 +201,10 @@ pub fn improve<P: Problem>(
   var search = Search.new(problem, start, options)
   ending = search.run(max_steps)
 
+  prove if ending == :reached_target { search.steps == search.pool.best.step } by {
+    history.stops_at_best(search.history, search.pool.best, options.target else 0)
+  }
+
   // Without this step, the proof is slow to find.
   prove if options.checks_costs {
     search.pool.best.cost == (old problem).cost(search.pool.best.solution)
@@ -206,15 +213,10 @@ pub fn improve<P: Problem>(
     history.best_has_its_cost(search.history, old problem, options.checks_costs, search.pool.best)
   }
 
-  has_alternatives = options.least_difference > 0
-  alternatives = if has_alternatives { search.alternatives() } else { [] }
+  (runners_up, alternatives) = search.shortlist()
   Outcome {
     best: search.best(),
-    runners_up: if has_alternatives {
-      alternatives.map(other => other.found())
-    } else {
-      search.runners_up()
-    },
+    runners_up,
     trace: search.trace,
     steps: search.steps,
     ending,
@@ -268,6 +270,7 @@ pub type Search<P: Problem> {
   claim identical(@pool.given, @history.first_visits())
   claim every found in @pool.given { found.step <= @steps }
   claim (@journal is none) == (@options.least_difference == 0)
+  claim if @journal is some(kept) { identical(kept.history, @history) }
   claim if @journal is none { @pool.max_runners_up == @options.max_runners_up }
   claim @pool.margin == @options.margin
   claim @trace.size == if @options.keeps_trace { @steps } else { 0 }
@@ -309,7 +312,7 @@ pub fn Search.new(
     states,
     usage,
     pool: Pool.new(best, if has_journal { 0 } else { options.max_runners_up }, options.margin),
-    journal: if has_journal { Journal<P>.new(start, cost) } else { none },
+    journal: if has_journal { Journal<P>.new(best) } else { none },
     current: start,
     cost,
     steps: 0,
@@ -341,6 +344,9 @@ pub fn Search.runners_up(self) -> [Found<P.Solution>] {
 // the best so far, and finding each takes a pass over all the steps. Without one, `has` and `lacks`
 // aren't known, and are empty.
 pub fn Search.alternatives(self) -> List<Alternative<P.Solution, P.Feature>> {
+  claim @has_runners_up(result.map(other => other.found()))
+  claim if @options.least_difference > 0 { @has_differences(result) }
+
   if @journal is some(kept) { return kept.alternatives(@problem, @pool.best, @options) }
   @pool.runners_up.map(found => Alternative {
     solution: found.solution,
@@ -349,6 +355,20 @@ pub fn Search.alternatives(self) -> List<Alternative<P.Solution, P.Feature>> {
     has: [],
     lacks: [],
   })
+}
+
+// An outcome's `runners_up` and `alternatives`.
+fn Search.shortlist(self) -> (List<Found<P.Solution>>, List<Alternative<P.Solution, P.Feature>>) {
+  claim @has_runners_up(result.0) and @has_differences(result.1)
+  claim pool.are_in_order(@pool.best, result.0) and result.0.size <= @options.max_runners_up
+  claim every found in result.0 { not found.is_past(@options.margin, @pool.best) }
+  claim if @options.least_difference > 0 {
+    identical(result.0, result.1.map(other => other.found()))
+  }
+
+  if @journal is none { return (@pool.runners_up, []) }
+  alternatives = @alternatives()
+  (alternatives.map(other => other.found()), alternatives)
 }
 
 // Takes up to `max_steps` more steps. It can be called again, and carries on as if it hadn't
@@ -505,7 +525,7 @@ pub fn Search.step(edit self) -> Step<P.Move, P.Feature>? fails Error {
   @history = proof_only(@history.then(turn))
   @learned = proof_only((@tenure, @states, @usage))
 
-  if edit @journal is some(kept) { kept.record(step) }
+  if edit @journal is some(kept) { kept.record(step, proof_only(turn)) }
   if @options.keeps_trace { @trace.push(step) }
   step
 }
@@ -538,6 +558,22 @@ spec fn Search.here(self) -> Found<P.Solution> {
 
 internal spec fn Search.began_with(self, problem: P, start: P.Solution, options: Options) -> Bool {
   identical(@problem, problem) and identical(@history.start.solution, start) and @options == options
+}
+
+internal spec fn Search.has_runners_up(self, runners_up: [Found<P.Solution>]) -> Bool {
+  if @journal is some(kept) {
+    @history.has_runners_up(@pool.best, runners_up, @options, kept.changes)
+  } else {
+    identical(runners_up, @pool.runners_up)
+  }
+}
+
+// Whether each of these says truly how it differs from the best.
+spec fn Search.has_differences(self, alternatives: [Alternative<P.Solution, P.Feature>]) -> Bool {
+  every other in alternatives {
+    @history.has_only(other.step, @pool.best.step, other.has)
+      and @history.has_only(@pool.best.step, other.step, other.lacks)
+  }
 }
 
 spec fn Search.has_no_move(self) -> Bool {

@@ -71,3 +71,13 @@ internal proof fn best_has_its_cost<P: Problem>(
   require story.is_walk_in(problem, checks_costs) and story.has_best(best)
   claim if checks_costs { has_cost(problem, best.solution, best.cost) }
 }
+
+internal proof fn stops_at_best<P: Problem>(
+  story: History<P>,
+  best: Found<P.Solution>,
+  target: Int,
+) {
+  require story.is_numbered() and story.has_best(best) and best.cost <= target
+  require every at in 0..story.turns.size { story.up_to(at).is_new_best(target) }
+  claim best.step == story.turns.size
+}
