@@ -48,6 +48,10 @@ internal spec fn Changes.difference(self, step: Int, other: Int) -> Int {
   @numbering.features.sum(feature => (@copies(step, feature) - @copies(other, feature)).abs())
 }
 
+internal spec fn Changes.count_only_in(self, step: Int, other: Int) -> Int {
+  @numbering.features.sum(feature => max(@copies(step, feature) - @copies(other, feature), 0))
+}
+
 internal fn Changes.new() -> Changes<Feature> {
   claim result.steps() == 0
   claim every feature: Feature { result.copies(0, feature) == 0 }
@@ -160,6 +164,8 @@ internal fn Changes.only_in(self, step: Size, other: Size) -> List<Feature> {
     result.count_of(feature) == max(@copies(step, feature) - @copies(other, feature), 0)
   }
 
+  claim result.size == @count_only_in(step, other)
+
   ours = @copies_at(step)
   theirs = @copies_at(other)
   var features = List<Feature>()
@@ -173,12 +179,18 @@ internal fn Changes.only_in(self, step: Size, other: Size) -> List<Feature> {
         }
     }
 
+    invariant features.size == @numbering.features[..number].sum(
+      each => max(@copies(step, each) - @copies(other, each), 0)
+    )
+
     spec before = features
     for count in 0..ours[number] - theirs[number] {
       invariant every any_one: Feature {
         features.count_of(any_one)
           == before.count_of(any_one) + if any_one == feature { count } else { 0 }
       }
+
+      invariant features.size == before.size + count
 
       features.push(feature)
     }

@@ -87,6 +87,10 @@ internal fn Journal.alternatives(
       and @history.has_only(best.step, other.step, other.lacks)
   }
 
+  claim every other in result {
+    other.has.size + other.lacks.size >= options.least_difference
+  }
+
   chosen = @choose(Candidate { cost: best.cost, step: best.step }, options)
   solutions = @replay(problem, chosen.map(candidate => candidate.step))
   alternatives = chosen.map(candidate => Alternative {
@@ -96,6 +100,14 @@ internal fn Journal.alternatives(
     has: @changes.only_in(candidate.step, best.step),
     lacks: @changes.only_in(best.step, candidate.step),
   })
+
+  prove every candidate in chosen {
+    @changes.count_only_in(candidate.step, best.step)
+        + @changes.count_only_in(best.step, candidate.step)
+      >= options.least_difference
+  } by {
+    changes.counts_both_ways(@changes, candidate.step, best.step)
+  }
 
   proof follows_the_rule(self, best, chosen, alternatives.map(other => other.found()), options)
   alternatives

@@ -46,6 +46,11 @@ pub fn search(graph: Graph, start: Size, max_steps: Size, options: Options) -> O
     result.trace.get(result.best.step - 1)?.move == result.best.solution
   }
 
+  // So is each runner-up, though with a least difference it wasn't kept, and was made again.
+  claim if succeeds and options.keeps_trace {
+    every found in result.runners_up { is_reached(start, result.trace, found.step, found.solution) }
+  }
+
   outcome = improve(graph, start, max_steps, options)
   prove every done: Search<Graph> {
     if done.began_with(graph, start, options) {
@@ -55,7 +60,23 @@ pub fn search(graph: Graph, start: Size, max_steps: Size, options: Options) -> O
     every_step_is_fair(done.history, graph, options.checks_costs)
   }
 
+  prove every done: Search<Graph> {
+    if done.began_with(graph, start, options)
+        and options.keeps_trace
+        and done.has_runners_up(outcome.runners_up) {
+      every found in outcome.runners_up {
+        is_reached(start, done.trace, found.step, found.solution)
+      }
+    }
+  } by {
+    every_visit_is_reached(done.history, graph, options.checks_costs)
+  }
+
   outcome
+}
+
+spec fn is_reached(start: Size, steps: [Step<Size, Int>], step: Size, node: Size) -> Bool {
+  if step == 0 { node == start } else { steps.get(step - 1)?.move == node }
 }
 
 // A step undoes a change before its ban ends only for a new best, or if every edge that changes

@@ -186,6 +186,13 @@ pub fn improve<P: Problem>(
     identical(result.runners_up, result.alternatives.map(other => other.found()))
   }
 
+  // A planner who turns to an alternative never finds fewer changes than they asked for.
+  claim if succeeds {
+    every other in result.alternatives {
+      other.has.size + other.lacks.size >= options.least_difference
+    }
+  }
+
   claim if succeeds and options.margin is some(margin) {
     every found in result.runners_up { found.cost - result.best.cost <= margin }
   }
@@ -568,11 +575,12 @@ internal spec fn Search.has_runners_up(self, runners_up: [Found<P.Solution>]) ->
   }
 }
 
-// Whether each of these says truly how it differs from the best.
+// Whether each of these says truly how it differs from the best, and that's by enough.
 spec fn Search.has_differences(self, alternatives: [Alternative<P.Solution, P.Feature>]) -> Bool {
   every other in alternatives {
     @history.has_only(other.step, @pool.best.step, other.has)
       and @history.has_only(@pool.best.step, other.step, other.lacks)
+      and other.has.size + other.lacks.size >= @options.least_difference
   }
 }
 

@@ -107,3 +107,12 @@ proof fn one_step_on<Feature: Key + Copy + Owned>(changes: Changes<Feature>, ste
         - changes.removed[before.removed..after.removed].count_of(number)
   }
 }
+
+internal proof fn counts_both_ways<Feature: Key + Copy + Owned>(
+  changes: Changes<Feature>,
+  step: Int,
+  other: Int,
+) {
+  claim changes.difference(step, other)
+    == changes.count_only_in(step, other) + changes.count_only_in(other, step)
+}

@@ -22,3 +22,12 @@ proof fn turn_is_fair(past: History<Graph>, turn: Turn<Graph>, graph: Graph) {
   require every earlier in past.turns { earlier.solution == earlier.step.move }
   claim graph.is_fair(past.start.solution, past.trace(), turn.step)
 }
+
+proof fn every_visit_is_reached(story: History<Graph>, graph: Graph, checks_costs: Bool) {
+  require story.is_walk_in(graph, checks_costs) and story.is_numbered()
+  claim every found in story.first_visits() {
+    is_reached(story.start.solution, story.trace(), found.step, found.solution)
+  }
+
+  prove every turn in story.turns { turn.solution == turn.step.move }
+}
