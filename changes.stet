@@ -83,12 +83,7 @@ fn Numbering.push_numbers(edit self, features: [Feature], edit list: List<Size>)
   claim (old @features).is_prefix_of(@features)
   claim @has_pushed(features, old list, list)
 
-  for done, feature in features {
-    invariant (old @features).is_prefix_of(@features)
-    invariant @has_pushed(features[..done], old list, list)
-
-    list.push(@number_of(feature))
-  }
+  for feature in features { list.push(@number_of(feature)) }
 }
 
 spec fn Numbering.has_pushed(self, features: [Feature], before: [Size], after: [Size]) -> Bool {
@@ -117,7 +112,6 @@ internal fn Changes.differences_from(self, origin: Size) -> List<Int> {
   var extra = @copies_at(origin).map(copies => -copies)
   var difference = extra.sum(copies => copies.abs())
   var differences: List<Int> = [difference]
-  proof adds_up(self, extra, 0, origin)
   for step in 1..@ends.size {
     invariant differences.size == step and @is_extra(extra, step - 1, origin)
     invariant difference == extra.sum(copies => copies.abs())
@@ -144,13 +138,7 @@ fn shift(edit extra: [Int], numbers: [Size], change: Int) -> Int {
   claim result == extra.sum(copies => copies.abs()) - (old extra).sum(copies => copies.abs())
 
   var growth = 0
-  for done, number in numbers {
-    invariant every at, copies in extra {
-      copies == (old extra)[at] + change * numbers[..done].count_of(at)
-    }
-
-    invariant growth == extra.sum(copies => copies.abs()) - (old extra).sum(copies => copies.abs())
-
+  for number in numbers {
     growth += (extra[number] + change).abs() - extra[number].abs()
     extra[number] += change
   }

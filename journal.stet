@@ -106,6 +106,7 @@ internal fn Journal.alternatives(
         + @changes.count_only_in(best.step, candidate.step)
       >= options.least_difference
   } by {
+    // What it has and what it lacks add up to the difference that it was chosen by.
     changes.counts_both_ways(@changes, candidate.step, best.step)
   }
 

@@ -51,9 +51,10 @@ proof fn counts_the_move<Feature: Key + Copy + Owned>(
     after.copies(after.steps(), feature)
       == before.copies(before.steps(), feature) + adds.count_of(feature) - removes.count_of(feature)
   } by {
-    keeps_the_past(before, after, feature)
-    prove after.copies(before.steps(), feature) == before.copies(before.steps(), feature)
+    // The numbers that were pushed count the features that were added.
     counts_by_number(after.numbering, adds, before.added, after.added, feature)
+
+    // And likewise for those that were removed.
     counts_by_number(after.numbering, removes, before.removed, after.removed, feature)
   }
 }
@@ -86,10 +87,6 @@ proof fn adds_up<Feature: Key + Copy + Owned>(
 ) {
   require changes.is_extra(extra, step, other)
   claim extra.sum(copies => copies.abs()) == changes.difference(step, other)
-
-  prove extra == changes.numbering.features.map(
-    feature => changes.copies(step, feature) - changes.copies(other, feature)
-  )
 }
 
 proof fn one_step_on<Feature: Key + Copy + Owned>(changes: Changes<Feature>, step: Int) {

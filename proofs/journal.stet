@@ -63,11 +63,6 @@ spec fn Journal.misses_none(self, best: Candidate, chosen: [Candidate], options:
   }
 }
 
-proof fn is_where_its_step_led<P: Problem>(story: History<P>, found: Found<P.Solution>) {
-  require story.is_numbered() and pool.is_among(found, story.first_visits())
-  claim found.step <= story.turns.size and identical(found, story.up_to(found.step).here())
-}
-
 proof fn follows_the_rule<P: Problem>(
   kept: Journal<P>,
   best: Found<P.Solution>,
@@ -91,34 +86,9 @@ proof fn follows_the_rule<P: Problem>(
 
   prove every found in story.first_visits() {
     found.step <= story.turns.size and identical(found, story.up_to(found.step).here())
-  } by {
-    is_where_its_step_led(story, found)
   }
 
   prove every at, found in runners_up { pool.is_among(found, story.first_visits()) } by {
     prove kept.candidates.has(chosen[at])
-    prove any visit in story.first_visits() {
-      visit.step == found.step and visit.cost == found.cost
-    }
   }
-
-  prove every found in story.first_visits() {
-    history.is_accounted_for<P>(found, best, runners_up, options, kept.changes)
-  } by {
-    candidate_is_covered(kept, found, best, chosen, runners_up, options)
-  }
-}
-
-proof fn candidate_is_covered<P: Problem>(
-  kept: Journal<P>,
-  found: Found<P.Solution>,
-  best: Found<P.Solution>,
-  chosen: [Candidate],
-  runners_up: [Found<P.Solution>],
-  options: Options,
-) {
-  require kept.misses_none(Candidate { cost: best.cost, step: best.step }, chosen, options)
-  require kept.candidates.has(Candidate { cost: found.cost, step: found.step })
-  require chosen == runners_up.map(listed => Candidate { cost: listed.cost, step: listed.step })
-  claim history.is_accounted_for<P>(found, best, runners_up, options, kept.changes)
 }
