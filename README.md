@@ -164,10 +164,16 @@ it's about 60 ns. Memory grows with the steps and not with the moves: a million 
 with the trace. Two things grow by the square: a very large pool (200,000 runners-up add 10 to 30 s), and
 a move that lists thousands of unchanged features as both added and removed. So list only what changes.
 
+With a least difference, the search keeps its start and each move with its features, which is about 100
+bytes a step for the demo's problem. Asking for the runners-up takes a pass over all the steps for each one
+that's listed, and then applies the moves once more, up to the latest of them. Ten take under half a second
+after a million steps of bench/ or test/, and longer if `apply` is slow. So don't ask on every step of a
+long search, or for many thousands.
+
 ## What's proved
 
 These hold on every step of a search of any length, whether you call `improve`, `run` or `step`, and
-whether or not it keeps its trace. history.stet and pool.stet state most of them.
+whether or not it keeps its trace. history.stet, pool.stet and changes.stet state most of them.
 
 - A forbidden move is taken only if it beats the best cost so far, or if every move that was offered is
   forbidden. The trace's reason for it is true.
@@ -178,9 +184,13 @@ whether or not it keeps its trace. history.stet and pool.stet state most of them
   moves from the start gives the solutions that were visited, and their deltas add up to the trace's costs.
 - The best solution is the very one that its step reached. None that was visited costs less, the start
   included, and none that costs the same came earlier.
-- The runners-up are the next cheapest of the start and the solutions that weren't marked as repeats,
-  in order of cost and then of step. No step's solution is listed twice. There are no more than you
-  asked for, and fewer only if no others are left.
+- The runners-up come from the start and the solutions that weren't marked as repeats, in order of cost
+  and then of step. Each is the very one that its step reached, and no step's is listed twice. None is past
+  the margin, and there are no more than you asked for.
+- Any two of the best and the runners-up differ by at least the least difference, going by the features
+  that the moves listed. With one of 1 or more, each runner-up's `has` and `lacks` are exact, copy for copy.
+- A candidate is left out only if it's past the margin, or too near a listed solution that ranks above it,
+  or the list is full of ones that rank above it.
 - No move that would be a new best is passed up for a dearer one. Nor is an allowed move, except for one
   whose feature was counted as rarer while steering, and it only steers after `patience` steps without a
   new best.
@@ -192,7 +202,8 @@ whether or not it keeps its trace. history.stet and pool.stet state most of them
 
 **Where the proofs stop.** The code is generic, and the proofs are checked for the demo's problem and for
 any graph whose costs, deltas and features are Ints (proved.stet). Neither has effects, such as choosing its
-moves at random. The proofs are about calls that return, and don't rule out a panic.
+moves at random. The proofs are about calls that return, and don't rule out a panic. Nothing checks that
+your `apply` does the same thing when a runner-up is made again.
 
 **Checked as it runs:** that each visited solution, and so the best one, really has the cost that its deltas
 add up to, unless you turn `checks_costs` off. The deltas of moves that aren't taken, and all features, are
@@ -204,6 +215,7 @@ problems include moves that both add and remove a feature, and solutions that ha
 - Which steps are marked as repeats, and so that the runners-up hold no state twice and miss none. States
   are compared by a 64-bit fingerprint and their cost, so there's a tiny chance that a new one is taken for
   a repeat and left out.
+- That neither the least difference nor the margin changes a step or the best solution.
 - That it gets out of circles: it reaches every state of small problems. It may never leave a circle of
   moves that list no features, or one that's longer than the longest tenure.
 - Counting each feature's use, when steering starts and stops, and how the tenure shrinks.
