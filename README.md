@@ -167,8 +167,8 @@ a move that lists thousands of unchanged features as both added and removed. So 
 With a least difference, the search keeps its start and each move with its features, which is about 100
 bytes a step for the demo's problem. Asking for the runners-up takes a pass over all the steps for each one
 that's listed, and then applies the moves once more, up to the latest of them. Ten take under half a second
-after a million steps of bench/ or test/, and longer if `apply` is slow. So don't ask on every step of a
-long search, or for many thousands.
+after a million steps of bench/ or test/, and longer if `apply` is slow. A thousand take about 20 s. So
+don't ask on every step of a long search.
 
 ## What's proved
 
