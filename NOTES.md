@@ -1,10 +1,10 @@
 # Notes
 
 ## Open questions
-- **May `Search.runners_up()` return a list of its own?** Not while today's programs have to keep working
-  at the same speed, since they get a borrow that costs nothing. With a least difference there's nothing
-  to borrow, as the runners-up are worked out when they're asked for. So a paused search gives them by
-  `alternatives()`, which works with any options, and `runners_up()` panics and says to call that.
+- **Should `lists_start` list a start that's nearer than the least difference to the best or to a runner-up?**
+  The ticket says to always list it, and lets it past a full list and the margin, but doesn't mention
+  rule 8. So that rule wins, and such a start is left out. Listing it would make the start an exception
+  to rule 8, and to rule 5's order too, since it could come last and cost less than the one before it.
 
 ## Rules that must always hold
 1. A forbidden move is taken only if it beats the best cost so far, or if every move is forbidden.
@@ -19,7 +19,8 @@
    offers moves that change nothing. README.md names two kinds of circle that it may not leave.
 8. Any two of the solutions that I get back differ by at least the least difference, and each is the very
    one that its step reached.
-9. Neither the least difference nor the margin changes any step of the search, or the best solution.
+9. The least difference, the margin and `lists_start` change no step of the search, nor the best solution.
+10. With `lists_start`, every runner-up that I'd get without it is still there, in the same order.
 
 ## Other rules
 - The difference between two solutions is the number of features that one has and the other lacks, counted
@@ -27,10 +28,13 @@
 - The runners-up are judged over the whole search so far, from its best so far. One that was crowded out,
   or too near another, is listed again when a later find makes room for it.
 - The margin leaves out a runner-up that costs more than the best cost plus the margin, exactly, for every
-  cost. A negative margin leaves none.
+  cost. A negative margin leaves none. The one exception is the start, with `lists_start`.
+- With `lists_start`, a start that isn't the best or a runner-up already comes last, as an extra, even if
+  the list is full or it's past the margin. It's only left out where it would break rule 8.
 - With a least difference of 1 or more, each runner-up lists the features that it has and the best lacks,
   and those that it lacks and the best has, once for each copy, in the same order on every run.
 - Asking for the runners-up changes nothing, and they don't depend on the trace or on cost checks.
+- A paused search's `runners_up()` gives them with any options, as a list of the caller's own.
 - With a least difference, memory grows with the moves taken, and not by a solution for each step.
 - A move that changes nothing is always forbidden, and is only taken if there's no other kind. That's a
   move with a delta of 0 that removes just what it adds, if anything. So the search won't cross between
