@@ -89,9 +89,9 @@ It fails with `:wrong_delta` if a move that it takes doesn't change the cost by 
 
 To watch a search or stop it by the clock, make a `Search`. `run(n)` takes up to n more steps, and
 `step()` takes one and returns it, even past the target. Between calls you can read `current`, `cost`,
-`steps`, `trace`, `best()` and `runners_up()`. With a least difference, call `alternatives()` for the
-runners-up, since `runners_up()` has no list to lend and panics. `alternatives()` also works without one,
-but then `has` and `lacks` aren't known, and are empty.
+`steps`, `trace`, `best()` and `runners_up()`, which works with any options and makes a new list each time.
+`alternatives()` gives the same runners-up with what each `has` and `lacks`. Without a least difference,
+those two aren't known, and are empty.
 
 ```stet
 var search = tabu.Search.new(jobs, start)

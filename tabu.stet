@@ -337,19 +337,16 @@ pub fn Search.best(self) -> read Found<P.Solution> {
   @pool.best
 }
 
-// The next cheapest states so far, cheapest first. A search with a least difference has none to
-// lend, since it doesn't keep them, so call `alternatives` on that.
-pub fn Search.runners_up(self) -> [Found<P.Solution>] {
-  if @journal is not none {
-    panic("with a least difference, call alternatives() for the runners-up")
-  }
+// A copy of the runners-up so far, cheapest first. With a least difference, finding each takes a
+// pass over all the steps.
+pub fn Search.runners_up(self) -> List<Found<P.Solution>> {
+  claim @has_runners_up(result)
 
-  @pool.runners_up
+  @shortlist().0
 }
 
-// The runners-up so far, with any options. With a least difference, each says how it differs from
-// the best so far, and finding each takes a pass over all the steps. Without one, `has` and `lacks`
-// aren't known, and are empty.
+// The same runners-up. With a least difference, each says how it differs from the best so far.
+// Without one, `has` and `lacks` aren't known, and are empty.
 pub fn Search.alternatives(self) -> List<Alternative<P.Solution, P.Feature>> {
   claim @has_runners_up(result.map(other => other.found()))
   claim if @options.least_difference > 0 { @has_differences(result) }

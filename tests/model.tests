@@ -374,9 +374,11 @@ test "a paused search lists what a shorter one would, and no option or question 
 
   var search = Search.new(problem, start, options), plain = Search.new(problem, start)
   for _ in 0..30 {
+    runners_up = improve(problem, start, search.steps, options).runners_up
+    expect search.runners_up() == runners_up
     expect search.alternatives()
         .map(other => Found { solution: other.solution, cost: other.cost, step: other.step })
-      == improve(problem, start, search.steps, options).runners_up
+      == runners_up
     expect search.step() == plain.step() and search.best() == plain.best()
   }
 }

@@ -1,8 +1,6 @@
 // Which solutions are listed as runners-up, on problems that offer one move at a time.
 
-import sim
 import tabu { Alternative, Moves, Options, Problem, Search, improve }
-import tasks
 import ./problems { Link, Network }
 
 // Each place is given by its features and its cost, and is reached on the step of the same number.
@@ -37,6 +35,7 @@ fn alternatives(problem: Network, options: Options) -> List<Alternative<Int, Cha
   outcome = improve(problem, 0, 99, options)
   bare = improve(problem, 0, 99, Options { ..options, keeps_trace: false, checks_costs: false })
   expect bare == tabu.Outcome { ..outcome, trace: [] }
+  expect search.runners_up() == outcome.runners_up
   expect outcome.runners_up.all(found => found.solution == found.step)
   expect outcome.runners_up == others.map(other => tabu.Found {
     solution: other.solution,
@@ -154,8 +153,10 @@ test "a step that fails changes no runner-up" {
   expect search.best().step == 1 and search.alternatives() == before
 }
 
-test "a search with a least difference won't lend runners-up that ignore it" {
-  search = Search.new(downhill(), 0, Options { least_difference: 1 })
-  sim.allow_panics(1)
-  expect tasks.isolated(() => search.runners_up().size) fails tasks.StopReport { .. }
+test "a paused search with a least difference gives its runners-up in the usual way" {
+  var search = Search.new(downhill(), 0, Options { least_difference: 2 })
+  _ = search.run(3)
+  expect search.runners_up().map(found => Int(found.step)) == [1]
+  _ = search.step()
+  expect search.runners_up().map(found => Int(found.step)) == [2, 0]
 }
