@@ -91,7 +91,11 @@ internal fn Journal.alternatives(
     other.has.size + other.lacks.size >= options.least_difference
   }
 
-  chosen = @choose(Candidate { cost: best.cost, step: best.step }, options)
+  var chosen = @choose(Candidate { cost: best.cost, step: best.step }, options)
+  if options.lists_start and @is_start_apart(best.step, chosen, options.least_difference) {
+    chosen.push(@candidates[0])
+  }
+
   solutions = @replay(problem, chosen.map(candidate => candidate.step))
   alternatives = chosen.map(candidate => Alternative {
     solution: solutions[candidate.step],
@@ -147,6 +151,13 @@ fn Journal.choose(self, best: Candidate, options: Options) -> List<Candidate> {
   }
 
   chosen
+}
+
+// Whether the start differs enough from the best and from each of these. It doesn't if it's one of
+// them.
+fn Journal.is_start_apart(self, best_step: Size, chosen: [Candidate], least: Size) -> Bool {
+  differences = @changes.differences_from(0)
+  differences[best_step] >= least and chosen.all(listed => differences[listed.step] >= least)
 }
 
 // Returns the solution that each of these steps reached.

@@ -62,6 +62,10 @@ pub data Options {
   margin: Int? = none,
   // Each runner-up differs by at least this many features from the best and from those before it.
   least_difference: Size = 0,
+  // Adds the start as a last, extra runner-up, even if the list is full or it's past the margin. It
+  // isn't added if it's there already or is the best, or if it's within the least difference of one
+  // that's listed.
+  lists_start: Bool = false,
 }
 
 // One decision.
@@ -101,7 +105,8 @@ pub type Ending = out_of_steps | reached_target | no_moves
 
 pub data Outcome<P: Problem> {
   best: Found<P.Solution>,
-  // The next cheapest states that the margin and the least difference allow, cheapest first.
+  // The next cheapest states that the margin and the least difference allow, cheapest first, and
+  // then the start if `lists_start` adds it.
   runners_up: List<Found<P.Solution>>,
   trace: List<Step<P.Move, P.Feature>>,
   steps: Size,
@@ -242,6 +247,8 @@ pub type Search<P: Problem> {
   pool: Pool<P.Solution>,
   // With a least difference, the runners-up come from here, and the pool keeps just the best.
   journal: Journal<P>?,
+  // The start, if it's to be listed and there's no journal to keep it, since the pool may drop it.
+  start: Found<P.Solution>?,
   pub readonly current: P.Solution,
   pub readonly cost: Int,
   pub readonly steps: Size,
@@ -320,6 +327,7 @@ pub fn Search.new(
     usage,
     pool: Pool.new(best, if has_journal { 0 } else { options.max_runners_up }, options.margin),
     journal: if has_journal { Journal<P>.new(best) } else { none },
+    start: if options.lists_start and not has_journal { best } else { none },
     current: start,
     cost,
     steps: 0,
@@ -352,13 +360,12 @@ pub fn Search.alternatives(self) -> List<Alternative<P.Solution, P.Feature>> {
   claim if @options.least_difference > 0 { @has_differences(result) }
 
   if @journal is some(kept) { return kept.alternatives(@problem, @pool.best, @options) }
-  @pool.runners_up.map(found => Alternative {
-    solution: found.solution,
-    cost: found.cost,
-    step: found.step,
-    has: [],
-    lacks: [],
-  })
+  var others = List<Alternative<P.Solution, P.Feature>>()
+  for Found { solution, cost, step } in take @pooled() {
+    others.push(Alternative { solution, cost, step, has: [], lacks: [] })
+  }
+
+  others
 }
 
 // An outcome's `runners_up` and `alternatives`.
@@ -370,9 +377,19 @@ fn Search.shortlist(self) -> (List<Found<P.Solution>>, List<Alternative<P.Soluti
     identical(result.0, result.1.map(other => other.found()))
   }
 
-  if @journal is none { return (@pool.runners_up, []) }
+  if @journal is none { return (@pooled(), []) }
   alternatives = @alternatives()
   (alternatives.map(other => other.found()), alternatives)
+}
+
+// The runners-up of a search with no least difference.
+fn Search.pooled(self) -> List<Found<P.Solution>> {
+  var listed = @pool.runners_up
+  if @start is some(start) and @pool.best.step != 0 and listed.all(found => found.step != 0) {
+    listed.push(start)
+  }
+
+  listed
 }
 
 // Takes up to `max_steps` more steps. It can be called again, and carries on as if it hadn't

@@ -101,6 +101,16 @@ fn Model.runners_up(self) -> List<Found<Int>> {
     if listed.size < @options.max_runners_up { listed.push(found) }
   }
 
+  start = Found { solution: @path[0], cost: @problem.costs[@path[0]], step: 0 }
+  shown = [ranking[0]].list() + listed
+  if @options.lists_start
+      and not shown.has(start)
+      and shown.all(
+        other => difference(other.solution, start.solution) >= @options.least_difference
+      ) {
+    listed.push(start)
+  }
+
   listed
 }
 
@@ -257,6 +267,7 @@ test "it agrees with the model" (
   checks_costs: Bool,
   margin: Margin?,
   least_difference: Few,
+  lists_start: Bool,
 ) {
   options = Options {
     tenure,
@@ -269,6 +280,7 @@ test "it agrees with the model" (
     checks_costs,
     margin: margin.map(extra => Int(extra)),
     least_difference,
+    lists_start,
   }
 
   _ = compare(landscape(seed, reaches_twins, keeps_features), start, max_steps, options)
@@ -324,6 +336,7 @@ test "it agrees with the model on runners-up that have to differ" {
     least_difference: each(1..=4),
     margin: each(none, 15),
     max_runners_up: each(2, 40),
+    lists_start: each(false, true),
   }
 
   for seed in 0..10 {
@@ -365,11 +378,13 @@ test "a paused search lists what a shorter one would, and no option or question 
   start: Start,
   least_difference: Few,
   margin: Margin?,
+  lists_start: Bool,
 ) {
   problem = landscape(seed, reaches_twins: true, keeps_features: true)
   options = Options {
     least_difference: least_difference % 4,
     margin: margin.map(extra => Int(extra)),
+    lists_start,
   }
 
   var search = Search.new(problem, start, options), plain = Search.new(problem, start)
@@ -380,5 +395,43 @@ test "a paused search lists what a shorter one would, and no option or question 
         .map(other => Found { solution: other.solution, cost: other.cost, step: other.step })
       == runners_up
     expect search.step() == plain.step() and search.best() == plain.best()
+  }
+}
+
+// This needs no model either.
+test "listing the start adds at most the start, at the end, and changes nothing else" (
+  seed: Int,
+  start: Start,
+  max_steps: Steps,
+  max_runners_up: Few,
+  least_difference: Few,
+  margin: Margin?,
+) {
+  problem = landscape(seed, reaches_twins: true, keeps_features: true)
+  options = Options {
+    max_runners_up,
+    least_difference: least_difference % 4,
+    margin: margin.map(extra => Int(extra)),
+  }
+
+  without = improve(problem, start, max_steps, options)
+  outcome = improve(problem, start, max_steps, Options { ..options, lists_start: true })
+  count = without.runners_up.size
+  expect without == Outcome {
+    ..outcome,
+    runners_up: outcome.runners_up.first_items(count),
+    alternatives: outcome.alternatives.first_items(count),
+  }
+
+  first = Found<Int> { solution: start, cost: problem.costs[start], step: 0 }
+  expect outcome.runners_up[count..].all(extra => extra == first)
+
+  all = [outcome.best].list() + outcome.runners_up
+  expect all.has(first) or options.least_difference > 0
+  for at, found in all {
+    for above in all[..at] {
+      expect (above.cost, above.step) < (found.cost, found.step)
+      expect difference(above.solution, found.solution) >= options.least_difference
+    }
   }
 }

@@ -160,3 +160,83 @@ test "a paused search with a least difference gives its runners-up in the usual 
   _ = search.step()
   expect search.runners_up().map(found => Int(found.step)) == [2, 0]
 }
+
+const with_start = Options { lists_start: true }
+
+test "the start comes last, as an extra, when the list is full" {
+  expect listed(downhill(), Options { max_runners_up: 2 }) == [3, 2]
+  expect listed(downhill(), Options { ..with_start, max_runners_up: 2 }) == [3, 2, 0]
+  expect listed(downhill(), Options { ..with_start, max_runners_up: 4 }) == [3, 2, 1, 0]
+  expect alternatives(downhill(), Options { ..with_start, max_runners_up: 0 })
+    == [Alternative { solution: 0, cost: 50, step: 0, has: [], lacks: [] }]
+}
+
+test "the start is listed even if it's past the margin" {
+  least_difference = each(0, 1)
+  expect listed(downhill(), Options { ..with_start, least_difference, margin: 10 }) == [3, 0]
+  expect listed(downhill(), Options { ..with_start, least_difference, margin: -1 }) == [0]
+  expect listed(downhill(), Options { ..with_start, least_difference, margin: 40 }) == [3, 2, 1, 0]
+}
+
+test "a start that's the best isn't a runner-up too" {
+  tied = walk([("", 5), ("a", 7), ("ab", 5)])
+  options = Options { ..with_start, least_difference: each(0, 1) }
+  expect improve(tied, 0, 99, options).best.step == 0
+  expect listed(tied, options) == [2, 1]
+  expect listed(tied, Options { ..options, max_runners_up: 1 }) == [2]
+}
+
+test "a start that's a runner-up already keeps its place" {
+  dip = walk([("", 20), ("a", 10), ("ab", 20), ("abc", 30)])
+  options = Options { ..with_start, max_runners_up: 2, least_difference: each(0, 1) }
+  expect improve(dip, 0, 99, options).best.step == 1
+  expect listed(dip, options) == [0, 2]
+}
+
+test "a start that was visited again is listed once, as step 0" {
+  back = walk([("", 9), ("a", 1), ("", 9), ("b", 2)])
+  expect listed(back, Options { ..with_start, max_runners_up: 1, least_difference: each(0, 1) })
+    == [3, 0]
+}
+
+test "with a least difference, the start says what it has and lacks" {
+  options = Options { ..with_start, least_difference: 2 }
+  expect described(alternatives(downhill(), Options { ..options, max_runners_up: 1 }))
+    == ["2 -c -d", "0 -a -b -c -d"]
+  expect described(alternatives(downhill(), Options { ..options, margin: 19 })) == ["0 -a -b -c -d"]
+
+  swap = walk([("xy", 9), ("ay", 1)])
+  expect described(alternatives(swap, Options { ..options, margin: 0 })) == ["0 +x -a"]
+}
+
+test "a paused search lists its start" {
+  options = Options {
+    ..with_start,
+    max_runners_up: 1,
+    least_difference: each(0, 1),
+    keeps_trace: each(true, false),
+    checks_costs: each(true, false),
+  }
+
+  var search = Search.new(downhill(), 0, options)
+  lists: List<List<Int>> = [[], [0], [1, 0], [2, 0]]
+  for steps in lists {
+    expect search.runners_up().map(found => Int(found.step)) == steps
+    _ = search.step()
+  }
+}
+
+// Any two solutions that come back differ by the least difference, and the start is no exception.
+test "a start that's too near the best or a runner-up isn't added" {
+  expect listed(downhill(), Options { ..with_start, least_difference: 5 }) == []
+
+  // Step 1 is one feature from the start, and three from the best.
+  expect listed(downhill(), Options { ..with_start, least_difference: 3 }) == [1]
+
+  // It only counts while it's listed.
+  expect listed(downhill(), Options { ..with_start, least_difference: 3, margin: 29 }) == [0]
+
+  // Here the start is next to the best, and would come after a runner-up that costs more.
+  uphill = walk([("", 2), ("a", 1), ("abc", 9)])
+  expect listed(uphill, Options { ..with_start, least_difference: 2 }) == [2]
+}
