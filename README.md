@@ -79,7 +79,7 @@ demo/ plans a round of 60 deliveries, and shows three alternatives to it. Build 
 | Field | What it holds |
 |-|-|
 | `best` | The cheapest `solution` visited, its `cost`, and the `step` that reached it. The start is step 0. |
-| `runners_up` | The next cheapest states that the margin and the least difference allow, in the same form, cheapest first. |
+| `runners_up` | The next cheapest states that the margin and the least difference allow, in the same form, cheapest first. `lists_start` may add the start at the end. |
 | `alternatives` | With a least difference, the same runners-up, each with what it `has` and `lacks` next to the best. Otherwise it's empty. |
 | `trace` | A `Step` for each move: what it changed, why it could be taken, and when its bans end. |
 | `steps`, `ending` | How many steps it took, and why it stopped: `:out_of_steps`, `:reached_target` or `:no_moves`. |
@@ -130,6 +130,29 @@ far, so a paused search's runners-up may go and come back. Neither option change
   first, and look at the extra costs. With a large least difference and no margin, the list may end with
   poor solutions from the first steps. A margin of 0 keeps only ties, and a negative one keeps nothing.
 
+## Keeping your start on the list
+
+After a good search, the start has usually dropped off the list. If it's the plan that's in use today, set
+`lists_start`, and you can say what it costs to stay as you are, and what would have to change.
+
+```stet
+options = tabu.Options { max_runners_up: 3, least_difference: 1, lists_start: true }
+outcome = tabu.improve(jobs, start, max_steps: 100, options)
+if outcome.alternatives.first_where(other => other.step == 0) is some(today) {
+  Console.print("Staying as we are costs {today.cost - outcome.best.cost} more")
+  Console.print("To change, Ann takes {today.lacks} and gives up {today.has}")
+}
+```
+
+- The start is the runner-up whose `step` is 0. If it's the best, or a runner-up already, nothing changes.
+- Otherwise it comes last, even if the list is full or it's past the margin, so the list may be one longer
+  than `max_runners_up`. The other runners-up, the best and the steps are as they'd be without it.
+- **It still has to meet the least difference.** A start that's nearer than that to the best, or to a
+  runner-up, isn't added. With a least difference of 0, it's always there.
+- Like any runner-up, it only says what it `has` and `lacks` if there's a least difference. One of 1 is
+  enough, and only leaves the start out if a listed solution has just the same features.
+- It works on a paused search, and without the trace or cost checks. It keeps a copy of the start.
+
 ## How it decides
 
 A move on step 10 with a tenure of 7 bans removing what it added, and adding what it removed, on steps
@@ -154,6 +177,7 @@ Ties go to the move that was offered first, so the same input always gives the s
 | `max_runners_up` | 10 | How many runners-up to keep. |
 | `least_difference` | 0 | Each runner-up differs by at least this many features from the best and from those before it. |
 | `margin` | none | Leaves out any runner-up that costs more than the best cost plus this. |
+| `lists_start` | false | Adds the start as an extra runner-up, even if the list is full or it's past the margin. |
 | `target` | none | Stops once the best cost is this or less. |
 | `keeps_trace` | true | Turn it off to save memory on a very long search. |
 | `checks_costs` | true | Checks each step's delta, with a copy of the solution and a call of `cost`. |

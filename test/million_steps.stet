@@ -29,8 +29,8 @@ Exams is Problem {
   }
 }
 
-fn main() -> u8 {
-  options = Options { least_difference: 2000, keeps_trace: false, checks_costs: false }
+fn lists_in_time(lists_start: Bool) -> Bool {
+  options = Options { least_difference: 2000, keeps_trace: false, checks_costs: false, lists_start }
   var search =
     Search.new(Exams {}, Timetable { slots: List.filled(exam_count, 0), moved: 0 }, options)
   _ = search.run(steps)
@@ -39,12 +39,19 @@ fn main() -> u8 {
   elapsed = Clock.monotonic() - began
   Console.print("{others.size} runners-up after {search.steps} steps, in {elapsed}")
 
-  is_right = others.map(other => Int(other.step))
-      == List.filled_by(10, at => steps - 1000 * (at + 1))
+  var expected = List.filled_by(10, at => steps - 1000 * (at + 1))
+  if lists_start { expected.push(0) }
+
+  // Once every exam has moved, moving one again takes a solution no further from the best.
+  is_right = others.map(other => Int(other.step)) == expected
     and others.all(
       other => other.solution.slots.sum() == other.step
-        and other.has.size == steps - other.step
-        and other.lacks.size == steps - other.step
+        and other.has.size == min(steps - other.step, exam_count)
+        and other.lacks.size == min(steps - other.step, exam_count)
     )
-  if is_right and elapsed < 10s { 0 } else { 1 }
+  is_right and elapsed < 10s
+}
+
+fn main() -> u8 {
+  if lists_in_time(lists_start: false) and lists_in_time(lists_start: true) { 0 } else { 1 }
 }
