@@ -210,7 +210,10 @@ whether or not it keeps its trace. history.stet, pool.stet and changes.stet stat
   included, and none that costs the same came earlier.
 - The runners-up come from the start and the solutions that weren't marked as repeats, in order of cost
   and then of step. Each is the very one that its step reached, and no step's is listed twice. None is past
-  the margin, and there are no more than you asked for.
+  the margin, and there are no more than you asked for, but for a start that `lists_start` adds.
+- `lists_start` adds the start, as step 0 and after the others, exactly when it isn't the best or a runner-up
+  already and differs from each of those by the least difference. The others are chosen by the same rule as
+  without it.
 - Any two of the best and the runners-up differ by at least the least difference, going by the features
   that the moves listed. With one of 1 or more, each runner-up's `has` and `lacks` are exact, copy for copy.
 - A candidate is left out only if it's past the margin, or too near a listed solution that ranks above it,
@@ -239,7 +242,8 @@ problems include moves that both add and remove a feature, and solutions that ha
 - Which steps are marked as repeats, and so that the runners-up hold no state twice and miss none. States
   are compared by a 64-bit fingerprint and their cost, so there's a tiny chance that a new one is taken for
   a repeat and left out.
-- That neither the least difference nor the margin changes a step or the best solution.
+- That the least difference, the margin and `lists_start` change no step, nor the best solution, and that
+  a search with `lists_start` lists all that the same search without it does, in the same order.
 - That it gets out of circles: it reaches every state of small problems. It may never leave a circle of
   moves that list no features, or one that's longer than the longest tenure.
 - Counting each feature's use, when steering starts and stops, and how the tenure shrinks.

@@ -219,7 +219,8 @@ internal spec fn History.has_only(self, step: Int, other: Int, features: [P.Feat
   }
 }
 
-// Whether these are the runners-up that a least difference calls for.
+// Whether these are the runners-up that a least difference calls for: those that earn a place by
+// their rank, and then the start if it's owed one.
 internal spec fn History.has_runners_up(
   self,
   best: Found<P.Solution>,
@@ -227,23 +228,66 @@ internal spec fn History.has_runners_up(
   options: Options,
   changes: Changes<P.Feature>,
 ) -> Bool {
+  spec ranked = runners_up[..max(runners_up.size - 1, 0)]
+  spec has_no_extra = @has_ranked(best, runners_up, options, changes)
+    and not owes_start<P>(best, runners_up, options, changes)
+  spec has_extra = @has_ranked(best, ranked, options, changes)
+    and owes_start<P>(best, ranked, options, changes)
+    and runners_up.last() is some(extra)
+    and identical(extra, @start)
+
+  (has_no_extra or has_extra) and are_apart<P>(best, runners_up, options, changes)
+}
+
+// A start that's the best, or is listed already, doesn't differ from itself, and so isn't owed.
+internal spec fn owes_start<P: Problem>(
+  best: Found<P.Solution>,
+  ranked: [Found<P.Solution>],
+  options: Options,
+  changes: Changes<P.Feature>,
+) -> Bool {
+  options.lists_start
+    and changes.difference(0, best.step) >= options.least_difference
+    and every found in ranked {
+      changes.difference(0, found.step) >= options.least_difference
+    }
+}
+
+// Whether these are in order and far enough apart. The start is no exception.
+internal spec fn are_apart<P: Problem>(
+  best: Found<P.Solution>,
+  runners_up: [Found<P.Solution>],
+  options: Options,
+  changes: Changes<P.Feature>,
+) -> Bool {
   spec least = options.least_difference
 
-  @has_made(changes)
-    and runners_up.size <= options.max_runners_up
-    // Each is the very one that its step reached, and they're in order and far enough apart.
-    and (every found in runners_up {
-      is_among(found, @first_visits())
-        and not found.is_past(options.margin, best)
-        and best.outranks(found)
-        and changes.difference(found.step, best.step) >= least
-    })
-    and (every i in 0..runners_up.size {
+  (every found in runners_up {
+    best.outranks(found) and changes.difference(found.step, best.step) >= least
+  })
+    and every i in 0..runners_up.size {
       every j in 0..i {
         runners_up[j].outranks(runners_up[i])
           and changes.difference(runners_up[i].step, runners_up[j].step) >= least
       }
+    }
+}
+
+// Whether these are the runners-up that there would be without `lists_start`.
+internal spec fn History.has_ranked(
+  self,
+  best: Found<P.Solution>,
+  runners_up: [Found<P.Solution>],
+  options: Options,
+  changes: Changes<P.Feature>,
+) -> Bool {
+  @has_made(changes)
+    and runners_up.size <= options.max_runners_up
+    // Each is the very one that its step reached.
+    and (every found in runners_up {
+      is_among(found, @first_visits()) and not found.is_past(options.margin, best)
     })
+    and are_apart<P>(best, runners_up, options, changes)
     and every found in @first_visits() {
       is_accounted_for<P>(found, best, runners_up, options, changes)
     }

@@ -92,6 +92,7 @@ internal fn Journal.alternatives(
   }
 
   var chosen = @choose(Candidate { cost: best.cost, step: best.step }, options)
+  spec ranked = chosen
   if options.lists_start and @is_start_apart(best.step, chosen, options.least_difference) {
     chosen.push(@candidates[0])
   }
@@ -114,7 +115,9 @@ internal fn Journal.alternatives(
     changes.counts_both_ways(@changes, candidate.step, best.step)
   }
 
-  proof follows_the_rule(self, best, chosen, alternatives.map(other => other.found()), options)
+  spec runners_up = alternatives.map(other => other.found())
+  proof follows_the_rule(self, best, ranked, runners_up[..ranked.size], options)
+  proof start_comes_last(@history, best, runners_up, ranked.size, options, @changes)
   alternatives
 }
 
@@ -156,6 +159,10 @@ fn Journal.choose(self, best: Candidate, options: Options) -> List<Candidate> {
 // Whether the start differs enough from the best and from each of these. It doesn't if it's one of
 // them.
 fn Journal.is_start_apart(self, best_step: Size, chosen: [Candidate], least: Size) -> Bool {
+  claim result
+    == (@changes.difference(0, best_step) >= least
+      and every listed in chosen { @changes.difference(0, listed.step) >= least })
+
   differences = @changes.differences_from(0)
   differences[best_step] >= least and chosen.all(listed => differences[listed.step] >= least)
 }

@@ -19,10 +19,7 @@ internal type Pool<Solution: Copy + Owned> {
 
   // It holds only what it was given, and nothing twice.
   claim is_among(@best, @given) and every found in @runners_up { is_among(found, @given) }
-  claim every found in @runners_up { @best.outranks(found) }
-  claim every i in 0..@runners_up.size {
-    every j in 0..i { @runners_up[j].outranks(@runners_up[i]) }
-  }
+  claim are_ranked(@best, @runners_up)
 
   // A solution is only left out if it's past the margin, or the pool is full of better ones.
   claim every found in @given {
@@ -55,6 +52,16 @@ internal spec fn are_in_order<Solution: Copy + Owned>(
 ) -> Bool {
   (every found in runners_up { best.cost <= found.cost }) and every i in 0..runners_up.size {
     every j in 0..i { runners_up[j].cost <= runners_up[i].cost }
+  }
+}
+
+// Whether these are in order of cost and then of step, so that none is there twice.
+internal spec fn are_ranked<Solution: Copy + Owned>(
+  best: Found<Solution>,
+  runners_up: [Found<Solution>],
+) -> Bool {
+  (every found in runners_up { best.outranks(found) }) and every i in 0..runners_up.size {
+    every j in 0..i { runners_up[j].outranks(runners_up[i]) }
   }
 }
 

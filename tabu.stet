@@ -63,8 +63,8 @@ pub data Options {
   // Each runner-up differs by at least this many features from the best and from those before it.
   least_difference: Size = 0,
   // Adds the start as a last, extra runner-up, even if the list is full or it's past the margin. It
-  // isn't added if it's there already or is the best, or if it's within the least difference of one
-  // that's listed.
+  // isn't added if it's there already or is the best, or if it's nearer than the least difference
+  // to the best or a runner-up.
   lists_start: Bool = false,
 }
 
@@ -184,7 +184,13 @@ pub fn improve<P: Problem>(
 
   claim if succeeds {
     pool.are_in_order(result.best, result.runners_up)
-      and result.runners_up.size <= options.max_runners_up
+      and keeps_limits(result.best, result.runners_up, options)
+  }
+
+  // A planner who asks for their start is shown it, unless a least difference rules that out.
+  claim if succeeds and options.lists_start and options.least_difference == 0 {
+    result.best.step == 0
+      or any found in result.runners_up { found.step == 0 and identical(found.solution, old start) }
   }
 
   claim if succeeds and options.least_difference > 0 {
@@ -199,7 +205,9 @@ pub fn improve<P: Problem>(
   }
 
   claim if succeeds and options.margin is some(margin) {
-    every found in result.runners_up { found.cost - result.best.cost <= margin }
+    every found in result.runners_up {
+      found.cost - result.best.cost <= margin or (options.lists_start and found.step == 0)
+    }
   }
 
   claim if succeeds {
@@ -286,6 +294,8 @@ pub type Search<P: Problem> {
   claim (@journal is none) == (@options.least_difference == 0)
   claim if @journal is some(kept) { identical(kept.history, @history) }
   claim if @journal is none { @pool.max_runners_up == @options.max_runners_up }
+  claim (@start is not none) == (@options.lists_start and @journal is none)
+  claim if @start is some(start) { identical(start, @history.start) }
   claim @pool.margin == @options.margin
   claim @trace.size == if @options.keeps_trace { @steps } else { 0 }
 
@@ -371,8 +381,7 @@ pub fn Search.alternatives(self) -> List<Alternative<P.Solution, P.Feature>> {
 // An outcome's `runners_up` and `alternatives`.
 fn Search.shortlist(self) -> (List<Found<P.Solution>>, List<Alternative<P.Solution, P.Feature>>) {
   claim @has_runners_up(result.0) and @has_differences(result.1)
-  claim pool.are_in_order(@pool.best, result.0) and result.0.size <= @options.max_runners_up
-  claim every found in result.0 { not found.is_past(@options.margin, @pool.best) }
+  claim pool.are_in_order(@pool.best, result.0) and keeps_limits(@pool.best, result.0, @options)
   claim if @options.least_difference > 0 {
     identical(result.0, result.1.map(other => other.found()))
   }
@@ -384,6 +393,9 @@ fn Search.shortlist(self) -> (List<Found<P.Solution>>, List<Alternative<P.Soluti
 
 // The runners-up of a search with no least difference.
 fn Search.pooled(self) -> List<Found<P.Solution>> {
+  proved require @journal is none
+  claim @has_runners_up(result)
+
   var listed = @pool.runners_up
   if @start is some(start) and @pool.best.step != 0 and listed.all(found => found.step != 0) {
     listed.push(start)
@@ -585,7 +597,22 @@ internal spec fn Search.has_runners_up(self, runners_up: [Found<P.Solution>]) ->
   if @journal is some(kept) {
     @history.has_runners_up(@pool.best, runners_up, @options, kept.changes)
   } else {
-    identical(runners_up, @pool.runners_up)
+    spec start = @history.start
+    spec is_listed = identical(start, @pool.best) or pool.is_among(start, @pool.runners_up)
+    spec extra = if @options.lists_start and not is_listed { [start] } else { [] }
+    identical(runners_up, @pool.runners_up + extra) and pool.are_ranked(@pool.best, runners_up)
+  }
+}
+
+// Only the start may be past the margin or the end of a full list, and only if it was asked for.
+spec fn keeps_limits<Solution: Copy + Owned>(
+  best: Found<Solution>,
+  runners_up: [Found<Solution>],
+  options: Options,
+) -> Bool {
+  every at, found in runners_up {
+    (at < options.max_runners_up and not found.is_past(options.margin, best))
+      or (options.lists_start and found.step == 0 and at == runners_up.size - 1)
   }
 }
 
