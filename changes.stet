@@ -121,7 +121,6 @@ internal fn Changes.differences_from(self, origin: Size) -> List<Int> {
     difference += shift(edit extra, @added[before.added..after.added], 1)
     difference += shift(edit extra, @removed[before.removed..after.removed], -1)
     differences.push(difference)
-    proof one_step_on(self, step)
     proof adds_up(self, extra, step, origin)
   }
 

@@ -89,22 +89,6 @@ proof fn adds_up<Feature: Key + Copy + Owned>(
   claim extra.sum(copies => copies.abs()) == changes.difference(step, other)
 }
 
-proof fn one_step_on<Feature: Key + Copy + Owned>(changes: Changes<Feature>, step: Int) {
-  require 1 <= step < changes.ends.size
-
-  spec before = changes.ends[step - 1]
-  spec after = changes.ends[step]
-
-  require before.added <= after.added and before.removed <= after.removed
-
-  claim every number: Size {
-    changes.copies_by_number(step, number)
-      == changes.copies_by_number(step - 1, number)
-        + changes.added[before.added..after.added].count_of(number)
-        - changes.removed[before.removed..after.removed].count_of(number)
-  }
-}
-
 internal proof fn counts_both_ways<Feature: Key + Copy + Owned>(
   changes: Changes<Feature>,
   step: Int,
