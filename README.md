@@ -199,52 +199,67 @@ don't ask on every step of a long search.
 These hold on every step of a search of any length, whether you call `improve`, `run` or `step`, and
 whether or not it keeps its trace. history.stet, pool.stet and changes.stet state most of them.
 
+**The steps**
+
 - A forbidden move is taken only if it beats the best cost so far, or if every move that was offered is
   forbidden. The trace's reason for it is true.
 - A move that changes neither the cost nor the features is taken only if no other kind was offered.
-- Each ban ends on exactly the step that the trace gives. Nothing later moves that end, though a step may
-  set another ban on the same change. There are no bans but those that steps set.
+- A move that would be a new best is never passed up for a dearer one. An allowed move is only passed up for
+  a dearer one while steering, and then for a feature that was counted as rarer.
+- It only steers after `patience` steps without a new best.
 - Each step takes a move that your problem offered from the solution before it. Replaying the trace's
   moves from the start gives the solutions that were visited, and their deltas add up to the trace's costs.
-- The best solution is the very one that its step reached. None that was visited costs less, the start
-  included, and none that costs the same came earlier.
-- The runners-up come from the start and the solutions that weren't marked as repeats, in order of cost
-  and then of step. Each is the very one that its step reached, and no step's is listed twice. None is past
-  the margin, and there are no more than you asked for, but for a start that `lists_start` adds.
-- `lists_start` adds the start, as step 0 and after the others, exactly when it isn't the best or a runner-up
-  already and differs from each of those by the least difference. The others are chosen by the same rule as
-  without it.
-- Any two of the best and the runners-up differ by at least the least difference, going by the features
-  that the moves listed. With one of 1 or more, each runner-up's `has` and `lacks` are exact, copy for copy.
-- A candidate is left out only if it's past the margin, or too near a listed solution that ranks above it,
-  or the list is full of ones that rank above it.
-- No move that would be a new best is passed up for a dearer one. Nor is an allowed move, except for one
-  whose feature was counted as rarer while steering, and it only steers after `patience` steps without a
-  new best.
-- A ban lasts at least `tenure` steps. The tenure grows by one on each step that's marked as a repeat,
-  until its limit, and on no other.
 - The `ending` is true, and `improve` and `run` take no step once the target is met.
 - A search only fails if your problem offers a move whose delta is wrong or overflows the cost, and a
   step that fails changes nothing.
 
-**Where the proofs stop.** The code is generic, and the proofs are checked for the demo's problem and for
-any graph whose costs, deltas and features are Ints (proved.stet). Neither has effects, such as choosing its
-moves at random. The proofs are about calls that return, and don't rule out a panic. Nothing checks that
-your `apply` does the same thing when a runner-up is made again.
+**The bans**
+
+- Each ban ends on exactly the step that the trace gives. Nothing later moves that end, though a step may
+  set another ban on the same change. There are no bans but those that steps set.
+- A ban lasts at least `tenure` steps. New bans get a step longer on each step that's marked as a repeat,
+  up to `max_extra_tenure` extra, and never get longer otherwise.
+
+**The solutions that you get back**
+
+- The best and each runner-up are the very solutions that their steps reached.
+- No solution that was visited costs less than the best, the start included, and none that costs the same
+  came earlier.
+- The runners-up are chosen from the start and the steps that weren't marked as repeats. They're in order
+  of cost and then of step, and no step is listed twice.
+- One of those is left out only if it's past the margin, or too near a listed solution that comes before it
+  in that order, or the list is full of ones that do.
+- No runner-up is past the margin, and there are no more than you asked for, except for a start that
+  `lists_start` adds.
+- `lists_start` adds the start, last and as step 0, unless it's the best, is a runner-up already, or is
+  nearer than the least difference to one of those. The others are chosen by the same rule as without it.
+- Any two of the best and the runners-up differ by at least the least difference. If that's 1 or more,
+  each runner-up's `has` and `lacks` are exact, counting each copy of a feature.
+
+**Marking repeats isn't proved, and has a known bug.** States are compared by a 64-bit fingerprint and their
+cost. If your solutions can hold several copies of a feature, and the search changes more than about 130
+different features, it can take a new solution for an earlier one of the same cost. That solution is then
+missing from the runners-up, the trace calls it a repeat, and the bans get longer. REVIEWS.md has an example.
+Without copies, there's only a tiny chance of this. Either way, the best is still the best one visited.
+
+**Where the proofs stop.** The package works with any types, but the proofs are checked for the demo's
+problem and for any graph whose costs, deltas and features are Ints (proved.stet). Neither has effects, such
+as choosing its moves at random. The proofs don't rule out a panic. They take on trust the features that your
+moves list, the deltas of moves that aren't taken, and that your `apply` does the same thing when a runner-up
+is made again.
 
 **Checked as it runs:** that each visited solution, and so the best one, really has the cost that its deltas
-add up to, unless you turn `checks_costs` off. The deltas of moves that aren't taken, and all features, are
-taken on trust.
+add up to, unless you turn `checks_costs` off.
 
 **Only tested,** mostly against a slow model that keeps every ban and solution, for up to 3,000 steps. Its
 problems include moves that both add and remove a feature, and solutions that have the same features.
 
-- Which steps are marked as repeats, and so that the runners-up hold no state twice and miss none. States
-  are compared by a 64-bit fingerprint and their cost, so there's a tiny chance that a new one is taken for
-  a repeat and left out.
+- Which steps are marked as repeats, and so that the runners-up hold no state twice and miss none, apart
+  from the bug above.
 - That the least difference, the margin and `lists_start` change no step, nor the best solution, and that
   a search with `lists_start` lists all that the same search without it does, in the same order.
-- That it gets out of circles: it reaches every state of small problems. It may never leave a circle of
-  moves that list no features, or one that's longer than the longest tenure.
+- That it gets out of circles: it reaches every state of small problems. It may never leave a circle that's
+  longer than the longest tenure, or one where the features don't tell solutions apart. One move that lists
+  no features can be enough for that, and so can two solutions with the same features and cost.
 - Counting each feature's use, when steering starts and stops, and how the tenure shrinks.
-- Which of the moves that change something is taken when all are forbidden, and which when several tie.
+- Which move is taken when all are forbidden, and which when several tie.
