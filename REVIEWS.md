@@ -50,3 +50,56 @@ These follow README.md or NOTES.md, but could hurt a user.
    accepts.** README.md suggests 1, just to get `has` and `lacks`. On the demo's problem with 30 stops, asking
    after every 100 of 200,000 steps takes 35 s in all with 1, and 2 s with 0. Listing all 49,136 runners-up
    of 50,000 steps takes 37 s against 1 s, and both grow by the square. Is that acceptable?
+
+## 2027-01-07, at 49175b1
+A second look, where the review above didn't go. One new bug was found, and it's in the time taken and not in
+an answer. The code hasn't changed, so the bug above is still open.
+
+- Other types, from a separate program: solutions with Maps and a NaN, features that are texts, variants and
+  lists, and moves chosen with `Random`. It releases, and `stet prove deps` passes there. Four searches ran
+  as tasks, and a copy of a paused search carried on just as the original did.
+- Problems with a known answer, by default options. It solved every one of 26 queens puzzles, 60 colorings
+  and 100 job splits with up to 50 jobs of no hours. It solved all 150 knapsacks of up to 14 items, 44 of 50
+  with 20, and none with 40 or 100, where it was still reaching new states after 50,000 steps.
+- Whether the bug above can happen without copies. By a model of the fingerprints, no two states that differ
+  by up to four of the first 10,000 features are confused.
+- The tests pass as JavaScript and as Wasm. The demo runs, and bench/ meets README.md's times and its 200 MB.
+
+### Bug: a large solution takes minutes to improve, where a second would do
+**Input.** Put n pupils in 8 groups. A solution is a list of `("pupil number {i}", group)`, and all start in
+group 0. Pupil i in group g costs `(7 * i + 13 * g) % 100`. Each step offers 20 moves, each of a random pupil
+to a random group, which add `(i, new group)` and remove `(i, old group)`. `apply` changes one entry. Run n
+steps, with `checks_costs` and `keeps_trace` off, and `max_runners_up` and `steering_steps` at 0.
+
+**Right answer.** Under a second for 100,000 pupils, which is only 2 million moves. README.md says that nearly
+all of the time goes on looking at moves, and names two things that grow by the square, of which this is
+neither. It also gives a copy of the solution on each step as the price of `checks_costs`, which is off.
+
+**What it did.** It took two minutes. The last column is the same search with the start's cost lowered by a
+billion, which the first move gives back, so that no step is a new best. That one does as many steps and
+ends at nearly the same cost.
+
+| Pupils and steps | Time | With no new best |
+|-|-|-|
+| 12,500 | 1.4 s | 0.01 s |
+| 25,000 | 7 s | 0.03 s |
+| 50,000 | 34 s | 0.07 s |
+| 100,000 | 125 s | 0.3 s |
+
+A plain list of Ints does it too. With 400,000 of them and steering left on, `improve` takes 94 s with no
+runners-up and 235 s with the default ten. With no new best, steering or runners-up, that search takes 0.9 s.
+
+### For the owner to decide
+README.md warns of both of these, but they could hurt a user.
+
+1. **With many ties, it may never try two removals that lead to the best solution.** Two switches start on,
+   and cost 10 together, 11 with one off and 0 with both off. Another 100 start off and cost nothing either
+   way. A move flips one, and the feature is "this switch is on", as in README.md's first example. In 200,000
+   steps it never flips either of the two, and returns the start. With 50 free switches it takes 12,979
+   steps. If "off" is a feature too, as README.md advises, 100 take 1,470 steps. Should steering also head
+   for removing what has always been there, or should the first example, which users copy, list both?
+2. **If `apply` isn't repeatable, runners-up come back with the wrong cost, even with `checks_costs` on.** Take
+   README.md's six jobs as a list of `(hours, is_anns)`, with a move that names a position, and an `apply` that
+   then swaps the first entry with a random one. Every step passes its check. With a least difference of 1
+   and room for five, one run listed costs of 0, 2, 2, 2 and 2 for solutions that cost 30, 2, 4, 2 and 30,
+   with no warning. Should `checks_costs` cover the runners-up that are made again?
