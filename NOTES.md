@@ -1,10 +1,7 @@
 # Notes
 
 ## Open questions
-- **Should `lists_start` list a start that's nearer than the least difference to the best or to a runner-up?**
-  The ticket says to always list it, and lets it past a full list and the margin, but doesn't mention
-  rule 8. So that rule wins, and such a start is left out. Listing it would make the start an exception
-  to rule 8, and to rule 5's order too, since it could come last and cost less than the one before it.
+None.
 
 ## Rules that must always hold
 1. A forbidden move is taken only if it beats the best cost so far, or if every move is forbidden.
