@@ -31,6 +31,29 @@ test "no two sets of 16 features are mistaken for each other" {
   }
 }
 
+test "no two handfuls of copies are mistaken for each other" {
+  // Each handful is added to the start and then taken away. It's up to 16 copies of one of 2,000
+  // features, or up to 4 copies each of two of 100.
+  var handfuls = List<List<Int>>()
+  for feature in 0..2000 {
+    for copies in 1..=16 { handfuls.push(List.filled(copies, feature)) }
+  }
+
+  for feature in 0..100 {
+    for other in 0..feature {
+      for copies in 0..16 {
+        handfuls.push(List.filled(1 + copies / 4, feature) + List.filled(1 + copies % 4, other))
+      }
+    }
+  }
+
+  var states = States<Int>.new(0)
+  for at, handful in handfuls {
+    expect states.visit(handful, [], 0, 2 * at + 1) is none
+    expect states.visit([], handful, 0, 2 * at + 2) == 2 * at
+  }
+}
+
 test "it can tell where a move would lead without taking it" {
   var states = States<Char>.new(5)
   _ = states.visit(added: ['a'], removed: ['z'], cost: 6, step: 1)

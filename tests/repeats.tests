@@ -1,5 +1,6 @@
 // Which steps are called repeats, when a solution can have several copies of a feature.
 
+import random
 import tabu { Moves, Options, Problem, improve }
 
 // Offers these changes one at a time. A solution is how many of them have been made.
@@ -48,5 +49,28 @@ test "nor is splitting any other feature" {
     outcome = improve(split_and_join(n), 0, 2)
     expect outcome.trace[1].repeats is none
     expect outcome.runners_up.map(found => Int(found.step)) == [2, 0]
+  }
+}
+
+test "a step repeats just the last one that had the same copies of each feature" (seed: Int) {
+  // The search meets 1,000 coins in order, and then each in turn is split into equal smaller ones.
+  // Half of the splits are undone at once, so that some steps do repeat.
+  var rng = random.new(seed)
+  coins = List.filled_by(1000, at => at + 1)
+  var changes: List<Change> = [Change { adds: coins }]
+  for coin in coins {
+    count = 2 + rng.below(3)
+    parts = List.filled(count, max(coin / count, 1))
+    changes.push(Change { adds: parts, removes: [coin] })
+    if rng.chance(0.5) { changes.push(Change { adds: [coin], removes: parts }) }
+  }
+
+  var copies = List.filled(coins.size + 1, 0)
+  var last_visits: Map<List<Int>, Size> = Map.of_pairs([(copies, 0)])
+  options = Options { checks_costs: false }
+  for step in improve(Chain { start_cost: 0, changes }, 0, changes.size, options).trace {
+    for coin in step.adds { copies[coin] += 1 }
+    for coin in step.removes { copies[coin] -= 1 }
+    expect step.repeats == last_visits.put(copies, step.number)
   }
 }
