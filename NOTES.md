@@ -18,6 +18,8 @@ None.
    one that its step reached.
 9. The least difference, the margin and `lists_start` change no step of the search, nor the best solution.
 10. With `lists_start`, every runner-up that I'd get without it is still there, in the same order.
+11. A step is called a repeat only if it comes back to the same features, copies counted, and the same
+    cost, but for a tiny chance. Copies make that no likelier.
 
 ## Other rules
 - The difference between two solutions is the number of features that one has and the other lacks, counted

@@ -236,11 +236,10 @@ whether or not it keeps its trace. history.stet, pool.stet and changes.stet stat
 - Any two of the best and the runners-up differ by at least the least difference. If that's 1 or more,
   each runner-up's `has` and `lacks` are exact, counting each copy of a feature.
 
-**Marking repeats isn't proved, and has a known bug.** States are compared by a 64-bit fingerprint and their
-cost. If your solutions can hold several copies of a feature, and the search changes more than about 130
-different features, it can take a new solution for an earlier one of the same cost. That solution is then
-missing from the runners-up, the trace calls it a repeat, and the bans get longer. REVIEWS.md has an example.
-Without copies, there's only a tiny chance of this. Either way, the best is still the best one visited.
+**Marking repeats isn't proved.** States are compared by a 64-bit fingerprint and their cost, so there's a
+tiny chance that a new solution is taken for an earlier one of the same cost. Copies of a feature make that
+no likelier. If it happens, that solution is missing from the runners-up, the trace calls it a repeat, and the
+bans get longer. The best is still the best one visited.
 
 **Where the proofs stop.** The package works with any types, but the proofs are checked for the demo's
 problem and for any graph whose costs, deltas and features are Ints (proved.stet). Neither has effects, such
@@ -254,8 +253,8 @@ add up to, unless you turn `checks_costs` off.
 **Only tested,** mostly against a slow model that keeps every ban and solution, for up to 3,000 steps. Its
 problems include moves that both add and remove a feature, and solutions that have the same features.
 
-- Which steps are marked as repeats, and so that the runners-up hold no state twice and miss none, apart
-  from the bug above.
+- Which steps are marked as repeats, and so that the runners-up hold no state twice and miss none. That's
+  also tested with many copies of thousands of features.
 - That the least difference, the margin and `lists_start` change no step, nor the best solution, and that
   a search with `lists_start` lists all that the same search without it does, in the same order.
 - That it gets out of circles: it reaches every state of small problems. It may never leave a circle that's

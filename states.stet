@@ -1,20 +1,34 @@
 // Notices when the search comes back to a state, without keeping any solution.
 
-import splitmix
+import random
+
+// The largest prime in a u64. Fingerprints are sums modulo this, so that any number of copies of a
+// feature is as random as one is. Modulo 2^64, each doubling would lose a bit.
+const prime: u64 = 0xffff_ffff_ffff_ffc5
+
+type Fingerprint = u64 where it < prime
 
 // Two solutions are the same state if they have the same features and the same cost.
 //
-// The features are known by a fingerprint: each has a scrambled 64-bit number, which is added when
+// The features are known by a fingerprint: each has a random 64-bit number, which is added when
 // the feature is and subtracted when it's removed. The start's fingerprint is 0, so nobody has to
 // list its features.
 internal type States<Feature: Key + Copy + Owned> {
-  numbers: Map<Feature, u64>,
-  fingerprint: u64,
+  numbers: Map<Feature, Fingerprint>,
+  // Its seed is fixed, so that the same input gives the same search. Don't scramble a counter in
+  // its place: with SplitMix64, the 134th number is twice the 67th, and there are many such pairs.
+  rng: random.Rng,
+  fingerprint: Fingerprint,
   internal readonly last_visits: Map<(u64, Int), Size>,
 }
 
 internal fn States.new(start_cost: Int) -> States<Feature> {
-  States { numbers: Map(), fingerprint: 0, last_visits: Map.of_pairs([((0, start_cost), 0)]) }
+  States {
+    numbers: Map(),
+    rng: random.new(0),
+    fingerprint: 0,
+    last_visits: Map.of_pairs([((0, start_cost), 0)]),
+  }
 }
 
 // Follows a move, and returns the step that was last in the state that it leads to, if any was.
@@ -25,22 +39,33 @@ internal fn States.visit(
   cost: Int,
   step: Size,
 ) -> Size? {
-  for feature in added { @fingerprint +%= number_of(edit @numbers, feature) }
-  for feature in removed { @fingerprint -%= number_of(edit @numbers, feature) }
+  for feature in added { @fingerprint = plus(@fingerprint, @number_of(feature)) }
+  for feature in removed { @fingerprint = minus(@fingerprint, @number_of(feature)) }
   @last_visits.put((@fingerprint, cost), step)
 }
 
 // Returns the step that was last in the state that a move would lead to, if any was.
 internal fn States.last_visit_after(self, adds: [Feature], removes: [Feature], cost: Int) -> Size? {
   var fingerprint = @fingerprint
-  for feature in adds { fingerprint +%= try @number_in_move(feature, adds, removes) }
-  for feature in removes { fingerprint -%= try @number_in_move(feature, adds, removes) }
+  for feature in adds {
+    fingerprint = plus(fingerprint, try @number_in_move(feature, adds, removes))
+  }
+
+  for feature in removes {
+    fingerprint = minus(fingerprint, try @number_in_move(feature, adds, removes))
+  }
+
   @last_visits.get((fingerprint, cost))
 }
 
 // A feature that has no number has never changed, so changing it leads somewhere new, and this
 // returns none. But a move that removes it as often as it adds it doesn't change it.
-fn States.number_in_move(self, feature: Feature, adds: [Feature], removes: [Feature]) -> u64? {
+fn States.number_in_move(
+  self,
+  feature: Feature,
+  adds: [Feature],
+  removes: [Feature],
+) -> Fingerprint? {
   if @numbers.get(feature) is some(number) { return number }
   if stays(feature, adds, removes) { 0 } else { none }
 }
@@ -74,12 +99,18 @@ fn stays<Feature: Key + Copy + Owned>(
   adds.count(other => other == feature) == removes.count(other => other == feature)
 }
 
-fn number_of<Feature: Key + Copy + Owned>(
-  edit numbers: Map<Feature, u64>,
-  feature: Feature,
-) -> u64 {
-  // This is SplitMix64's sequence. It would start at 0, which would leave no mark, so that's
-  // skipped.
-  unused = splitmix.mix(u64(numbers.size + 1) *% splitmix.increment)
-  numbers.get_or_insert(feature, unused)
+fn States.number_of(edit self, feature: Feature) -> Fingerprint {
+  @numbers.get_or_insert_by(feature, () => @rng.next() % prime)
+}
+
+fn plus(a: Fingerprint, b: Fingerprint) -> Fingerprint {
+  claim result == (a + b) % prime
+
+  if a < prime - b { a + b } else { a - (prime - b) }
+}
+
+fn minus(a: Fingerprint, b: Fingerprint) -> Fingerprint {
+  claim (result + b) % prime == a
+
+  if a >= b { a - b } else { a + (prime - b) }
 }
