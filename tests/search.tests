@@ -240,3 +240,18 @@ test "a step's line speaks only of its own bans, which an earlier step's may out
   expect "{trace[6]}"
     == "step 7: 7 makes the cost 3, forbidden like every other move, its bans end on step 28"
 }
+
+test "a move without features is forbidden once it leads to a state that's been visited" {
+  links: List<Link> = [
+    Link { from: 0, to: 1 },
+    Link { from: 0, to: 3, adds: ['x'] },
+    Link { from: 1, to: 2, adds: ['x'] },
+    Link { from: 2, to: 0, removes: ['x'] },
+    Link { from: 3, to: 4, adds: ['y'] },
+  ]
+
+  outcome = improve(Network { costs: [5, 6, 7, 8, 0], links }, 0, 9)
+  expect outcome.trace.map(step => (step.cost, step.reason))
+    == [(6, :allowed), (7, :allowed), (5, :all_forbidden), (8, :all_forbidden), (0, :allowed)]
+  expect outcome.best.step == 5 and outcome.ending == :no_moves
+}
