@@ -119,7 +119,9 @@ fn Model.best(self) -> Found<Int> {
   Found { solution: @path[step], cost: @problem.costs[@path[step]], step }
 }
 
-fn Model.is_forbidden(self, adds: [Int], removes: [Int]) -> Bool {
+fn Model.is_forbidden(self, bits: Int, change: Change) -> Bool {
+  (adds, removes) = (change.adds(bits), change.removes(bits))
+  if adds.is_empty() and removes.is_empty() { return @last_visit(bits ^ change.flips) is not none }
   step = @path.size
   @bans.any(
     ban => step < ban.end and (if ban.is_on_adding { adds } else { removes }).has(ban.feature)
@@ -147,7 +149,7 @@ fn Model.choose(self, bits: Int) -> (Change, Reason)? {
   )
   cheapest = changes.min_by(change => @problem.costs[bits ^ change.flips])
     else return (first, :all_forbidden)
-  allowed = changes.filter(change => not @is_forbidden(change.adds(bits), change.removes(bits)))
+  allowed = changes.filter(change => not @is_forbidden(bits, change))
   if @problem.costs[bits ^ cheapest.flips] < @best().cost {
     return (cheapest, if allowed.has(cheapest) { :allowed } else { :beats_best })
   }

@@ -255,3 +255,24 @@ test "a move without features is forbidden once it leads to a state that's been 
     == [(6, :allowed), (7, :allowed), (5, :all_forbidden), (8, :all_forbidden), (0, :allowed)]
   expect outcome.best.step == 5 and outcome.ending == :no_moves
 }
+
+test "it reaches every state of a small network, whichever moves list no features" (seed: Int) {
+  // No two places cost the same, though many have the same features. A ring joins them all, and
+  // the other links may lead anywhere, even to where they begin.
+  var rng = random.new(seed)
+  count = 2 + rng.below(9)
+  costs = rng.sample(List.filled_by(40, cost => cost), count)
+  features = List.filled_by(count, _ => "xy".char_list().filter(_ => rng.chance(0.5)))
+  var ends = List.filled_by(count, from => (from, (from + 1) % count))
+  for _ in 0..rng.below(2 * count) { ends.push((rng.below(count), rng.below(count))) }
+  rng.shuffle(edit ends)
+  links = ends.map(((from, to)) => Link {
+    from,
+    to,
+    adds: features[to].filter(feature => not features[from].has(feature)),
+    removes: features[from].filter(feature => not features[to].has(feature)),
+  })
+
+  options = Options { tenure: rng.below(9), steering_steps: rng.below(6) }
+  expect improve(Network { costs, links }, 0, 1000, options).runners_up.size == count - 1
+}
