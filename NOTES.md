@@ -38,7 +38,8 @@ None.
 - A move that changes nothing is always forbidden, and is only taken if there's no other kind. That's a
   move with a delta of 0 that removes just what it adds, if anything. So the search won't cross between
   solutions that differ in neither features nor cost, while it has another move.
-- A move that changes the cost but lists no features is never forbidden, and bans nothing.
+- A move that changes the cost but lists no features is forbidden if it leads to a state that's been visited,
+  and allowed otherwise. It bans nothing. One that lists a feature as both added and removed goes by the bans.
 - If a change is banned again while it's still banned, it's free once both bans have ended.
 - While steering, a move that adds no feature comes after those that add one, unless it's a new best.
 - A feature that a move both adds and removes is banned both ways, and stays in the solution. Steering

@@ -157,7 +157,8 @@ if outcome.alternatives.first_where(other => other.step == 0) is some(today) {
 
 A move on step 10 with a tenure of 7 bans removing what it added, and adding what it removed, on steps
 11 to 17. A move that makes any banned change is forbidden. So is one that changes neither the cost nor
-the features, such as swapping two people on the same team. Each step takes:
+the features, such as swapping two people on the same team. A move that changes the cost but lists no
+features bans nothing, and is forbidden just if it leads to a state that's been visited. Each step takes:
 
 1. the cheapest move, forbidden or not, if that beats the best cost so far;
 2. or else the cheapest move that's allowed. While steering, it's the allowed move that adds the
@@ -204,6 +205,7 @@ whether or not it keeps its trace. history.stet, pool.stet and changes.stet stat
 - A forbidden move is taken only if it beats the best cost so far, or if every move that was offered is
   forbidden. The trace's reason for it is true.
 - A move that changes neither the cost nor the features is taken only if no other kind was offered.
+- A step that changes the cost but lists no features is given as forbidden just if it's marked as a repeat.
 - A move that would be a new best is never passed up for a dearer one. An allowed move is only passed up for
   a dearer one while steering, and then for a feature that was counted as rarer.
 - It only steers after `patience` steps without a new best.
@@ -253,12 +255,13 @@ add up to, unless you turn `checks_costs` off.
 **Only tested,** mostly against a slow model that keeps every ban and solution, for up to 3,000 steps. Its
 problems include moves that both add and remove a feature, and solutions that have the same features.
 
-- Which steps are marked as repeats, and so that the runners-up hold no state twice and miss none. That's
-  also tested with many copies of thousands of features.
+- Which states count as visited. That decides which steps are marked as repeats and which moves without
+  features are forbidden, and so that the runners-up hold no state twice and miss none. Repeats are also
+  tested with copies of thousands of features.
 - That the least difference, the margin and `lists_start` change no step, nor the best solution, and that
   a search with `lists_start` lists all that the same search without it does, in the same order.
-- That it gets out of circles: it reaches every state of small problems. It may never leave a circle that's
-  longer than the longest tenure, or one where the features don't tell solutions apart. One move that lists
-  no features can be enough for that, and so can two solutions with the same features and cost.
+- That it gets out of circles: it reaches every state of small problems, even where moves list no features.
+  It may never leave a circle that's longer than the longest tenure, or one where two solutions have the
+  same features and cost.
 - Counting each feature's use, when steering starts and stops, and how the tenure shrinks.
 - Which move is taken when all are forbidden, and which when several tie.

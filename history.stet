@@ -1,7 +1,8 @@
 // The whole story of a search, and the rules that it has to obey. Only proofs read this.
 //
 // The rules speak of earlier steps, and never of what the search remembers of them. So a search
-// that forgets a ban, or makes one up, can't meet them.
+// that forgets a ban, or makes one up, can't meet them. The exception is which states have been
+// visited, since those are only known by their fingerprints.
 
 part proofs/history
 
@@ -48,6 +49,10 @@ internal spec fn History.is_new_best(self, cost: Int) -> Bool {
   cost < @start.cost and every turn in @turns { cost < turn.step.cost }
 }
 
+internal spec fn History.has_had_cost(self, cost: Int) -> Bool {
+  cost == @start.cost or any turn in @turns { cost == turn.step.cost }
+}
+
 // A ban holds on each step before the end that it was given, and on no other.
 internal spec fn History.bans_adding(self, feature: P.Feature, step: Int) -> Bool {
   any turn in @turns { turn.step.removes.has(feature) and step < turn.step.bans_end }
@@ -57,14 +62,17 @@ internal spec fn History.bans_removing(self, feature: P.Feature, step: Int) -> B
   any turn in @turns { turn.step.adds.has(feature) and step < turn.step.bans_end }
 }
 
-// Whether this move would break a ban on the next step, or would change nothing.
+// Whether this move would break a ban on the next step, or change nothing, or lists no features and
+// would lead back to a state.
 internal spec fn History.forbids(
   self,
+  situation: Situation<P.Feature>,
   delta: Int,
   adds: [P.Feature],
   removes: [P.Feature],
 ) -> Bool {
   changes_nothing(delta, adds, removes)
+    or (situation.leads_back(delta, adds, removes) and @has_had_cost(@here().cost + delta))
     or (any feature in adds { @bans_adding(feature, @turns.size + 1) })
     or (any feature in removes { @bans_removing(feature, @turns.size + 1) })
 }
@@ -82,7 +90,8 @@ internal spec fn History.has_set(self, bans: Bans<P.Feature>) -> Bool {
 // Whether the bans let this turn come next.
 internal spec fn History.permits(self, turn: Turn<P>) -> Bool {
   spec step = turn.step
-  spec is_forbidden = @forbids(step.cost - @here().cost, step.adds, step.removes)
+  spec situation = turn.menu.situation
+  spec is_forbidden = @forbids(situation, step.cost - @here().cost, step.adds, step.removes)
 
   step.number == @turns.size + 1
     // A forbidden move is taken only if it beats the best cost so far, or if every move is
@@ -92,14 +101,20 @@ internal spec fn History.permits(self, turn: Turn<P>) -> Bool {
       :beats_best => is_forbidden and @is_new_best(step.cost)
       :all_forbidden => is_forbidden
         and not @is_new_best(step.cost)
-        and every offer in turn.menu.offers { @forbids(offer.delta, offer.adds, offer.removes) }
+        and every offer in turn.menu.offers {
+          @forbids(situation, offer.delta, offer.adds, offer.removes)
+        }
     }
+    // A move that changes just the cost is forbidden exactly when it's marked as a repeat.
+    and (if step.adds.is_empty() and step.removes.is_empty() and step.cost != @here().cost {
+      is_forbidden == (step.repeats is not none)
+    })
     // A cheaper move is only passed up if it's forbidden or to steer, and never if it's a new best.
     // So no ban ends late.
     and every offer in turn.menu.offers {
       if @here().cost + offer.delta < step.cost {
         not @is_new_best(@here().cost + offer.delta)
-          and (step.is_steering or @forbids(offer.delta, offer.adds, offer.removes))
+          and (step.is_steering or @forbids(situation, offer.delta, offer.adds, offer.removes))
       }
     }
 }

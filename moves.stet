@@ -15,7 +15,7 @@ pub data Offer<Move: Copy + Owned, Feature: Key + Copy + Owned> {
 
 // Why a move could be taken.
 pub type Reason =
-  // It changed something, and no ban applied to it.
+  // It changed something, and no ban applied to it. If it lists no features, it led to a new state.
   | allowed
   // It was forbidden, but it beat the best cost so far.
   | beats_best
@@ -62,10 +62,35 @@ fn Situation.rank(self, delta: Int, adds: [Feature], removes: [Feature]) -> Rank
   }
 
   use = if @is_steering { @usage.rarest(adds, removes, @step) } else { 0 }
-  if not @bans.is_forbidden(adds, removes, @step) { return Rank { use, delta } }
-  cost = @cost.checked_add(delta) else return Rank { is_unavailable: true, use, delta }
-  last_visit = @states.last_visit_after(adds, removes, cost) else never_visited
+  if not @is_tabu(delta, adds, removes) { return Rank { use, delta } }
+  last_visit = @last_visit_after(delta, adds, removes) else never_visited
   Rank { is_unavailable: true, last_visit, use, delta }
+}
+
+// No ban can apply to a move that lists no features, so it's judged by where it leads. If it were
+// always allowed, it would win over a forbidden way out each time around a circle.
+fn Situation.is_tabu(self, delta: Int, adds: [Feature], removes: [Feature]) -> Bool {
+  claim result == (@leads_back(delta, adds, removes) or @bans.forbids(adds, removes, @step))
+
+  if adds.is_empty() and removes.is_empty() {
+    @last_visit_after(delta, adds, removes) is not none
+  } else {
+    @bans.is_forbidden(adds, removes, @step)
+  }
+}
+
+fn Situation.last_visit_after(self, delta: Int, adds: [Feature], removes: [Feature]) -> Size? {
+  @states.last_visit_after(adds, removes, try @cost.checked_add(delta))
+}
+
+// Whether this is a move without features, to a state that's been visited.
+internal spec fn Situation.leads_back(
+  self,
+  delta: Int,
+  adds: [Feature],
+  removes: [Feature],
+) -> Bool {
+  adds.is_empty() and removes.is_empty() and @states.has_visited(@cost + delta)
 }
 
 internal spec fn Situation.forbids<Feature: Key + Copy + Owned, Move: Copy + Owned>(
@@ -73,6 +98,7 @@ internal spec fn Situation.forbids<Feature: Key + Copy + Owned, Move: Copy + Own
   offer: Offer<Move, Feature>,
 ) -> Bool {
   changes_nothing(offer.delta, offer.adds, offer.removes)
+    or @leads_back(offer.delta, offer.adds, offer.removes)
     or @bans.forbids(offer.adds, offer.removes, @step)
 }
 
@@ -184,7 +210,7 @@ internal fn Moves.choice(self) -> Choice<Move, Feature>? {
   Leader { offer, rank } = try @leader
   reason: Reason = if rank.is_unavailable {
     :all_forbidden
-  } else if @situation.bans.is_forbidden(offer.adds, offer.removes, @situation.step) {
+  } else if @situation.is_tabu(offer.delta, offer.adds, offer.removes) {
     :beats_best
   } else {
     :allowed

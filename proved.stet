@@ -80,7 +80,7 @@ spec fn is_reached(start: Size, steps: [Step<Size, Int>], step: Size, node: Size
 }
 
 // A step undoes a change before its ban ends only for a new best, or if every edge that changes
-// anything would.
+// anything would, or lists no features and goes back to a cost that was seen before.
 spec fn Graph.is_fair(self, start: Size, steps: [Step<Size, Int>], step: Step<Size, Int>) -> Bool {
   spec edges = @edges.get(steps.last()?.move else start) else []
   spec is_new_best = (if @costs.get(start) is some(first_cost) { step.cost < first_cost })
@@ -88,10 +88,19 @@ spec fn Graph.is_fair(self, start: Size, steps: [Step<Size, Int>], step: Step<Si
 
   if undoes_too_soon(steps, step.adds, step.removes) {
     is_new_best or every edge in edges {
-      if edge.delta != 0 or not is_permutation(edge.adds, edge.removes) {
+      if edge.adds.is_empty() and edge.removes.is_empty() {
+        @goes_back(start, steps, edge.delta)
+      } else if edge.delta != 0 or not is_permutation(edge.adds, edge.removes) {
         undoes_too_soon(steps, edge.adds, edge.removes)
       }
     }
+  }
+}
+
+spec fn Graph.goes_back(self, start: Size, steps: [Step<Size, Int>], delta: Int) -> Bool {
+  if @costs.get(start) is some(first_cost) {
+    spec cost = (steps.last()?.cost else first_cost) + delta
+    cost == first_cost or any earlier in steps { cost == earlier.cost }
   }
 }
 

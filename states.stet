@@ -39,6 +39,10 @@ internal fn States.visit(
   cost: Int,
   step: Size,
 ) -> Size? {
+  claim if added.is_empty() and removed.is_empty() {
+    (result is not none) == (old self).has_visited(cost)
+  }
+
   for feature in added { @fingerprint = plus(@fingerprint, @number_of(feature)) }
   for feature in removed { @fingerprint = minus(@fingerprint, @number_of(feature)) }
   @last_visits.put((@fingerprint, cost), step)
@@ -46,16 +50,27 @@ internal fn States.visit(
 
 // Returns the step that was last in the state that a move would lead to, if any was.
 internal fn States.last_visit_after(self, adds: [Feature], removes: [Feature], cost: Int) -> Size? {
+  claim if adds.is_empty() and removes.is_empty() { (result is not none) == @has_visited(cost) }
+
   var fingerprint = @fingerprint
   for feature in adds {
+    invariant if adds.is_empty() { fingerprint == @fingerprint }
+
     fingerprint = plus(fingerprint, try @number_in_move(feature, adds, removes))
   }
 
   for feature in removes {
+    invariant if adds.is_empty() and removes.is_empty() { fingerprint == @fingerprint }
+
     fingerprint = minus(fingerprint, try @number_in_move(feature, adds, removes))
   }
 
   @last_visits.get((fingerprint, cost))
+}
+
+// Whether a state with the current features and this cost is known to have been visited.
+internal spec fn States.has_visited(self, cost: Int) -> Bool {
+  Int.min_value() <= cost <= Int.max_value() and @last_visits.has((@fingerprint, cost))
 }
 
 // A feature that has no number has never changed, so changing it leads somewhere new, and this

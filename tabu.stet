@@ -286,7 +286,9 @@ pub type Search<P: Problem> {
   claim if @pool.best.step > 0 and @options.keeps_trace {
     @trace.get(@pool.best.step - 1)?.cost == @pool.best.cost
   }
-  claim every state, _ in @states.last_visits { @pool.best.cost <= state.1 }
+  claim every state, _ in @states.last_visits {
+    @pool.best.cost <= state.1 and @history.has_had_cost(state.1)
+  }
 
   // The runners-up are chosen from every solution that wasn't taken for a repeat.
   claim identical(@pool.given, @history.first_visits())
@@ -549,7 +551,7 @@ pub fn Search.step(edit self) -> Step<P.Move, P.Feature>? fails Error {
     solution: @current,
   }
 
-  proof history.choice_is_permitted(@history, turn, choice, (old self).situation())
+  proof history.choice_is_permitted(@history, turn, choice)
   proof history.still_obeys_bans(@history, turn)
   proof history.still_a_walk(@history, turn, @problem, @options.checks_costs)
   proof history.still_has_best(@history, turn, old @pool.best, @pool.best)

@@ -6,9 +6,11 @@ internal proof fn choice_is_permitted<P: Problem>(
   past: History<P>,
   turn: Turn<P>,
   choice: Choice<P.Move, P.Feature>,
-  situation: Situation<P.Feature>,
 ) {
+  spec situation = turn.menu.situation
+
   require past.has_set(situation.bans)
+  require every state, _ in situation.states.last_visits { past.has_had_cost(state.1) }
   require situation.step == past.turns.size + 1 and situation.cost == past.here().cost
   require not past.is_new_best(situation.best_cost) and past.is_new_best(situation.best_cost - 1)
   require choice.follows_rules(turn.menu.offers, situation)
@@ -16,6 +18,10 @@ internal proof fn choice_is_permitted<P: Problem>(
   require turn.step.reason == choice.reason
     and turn.step.cost == situation.cost + choice.offer.delta
   require turn.step.adds == choice.offer.adds and turn.step.removes == choice.offer.removes
+  require if turn.step.adds.is_empty() and turn.step.removes.is_empty() {
+    situation.states.has_visited(turn.step.cost) == (turn.step.repeats is not none)
+  }
+
   claim past.permits(turn)
 }
 
