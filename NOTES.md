@@ -15,11 +15,12 @@ None.
 7. The search gets out of a circle, even when my problem is so small that every move is forbidden, or
    offers moves that change nothing. README.md names two kinds of circle that it may not leave.
 8. Any two of the solutions that I get back differ by at least the least difference, and each is the very
-   one that its step reached.
+   one that its step reached. For a runner-up with a least difference, that takes a repeatable `apply`.
 9. The least difference, the margin and `lists_start` change no step of the search, nor the best solution.
 10. With `lists_start`, every runner-up that I'd get without it is still there, in the same order.
 11. A step is called a repeat only if it comes back to the same features, copies counted, and the same
     cost, but for a tiny chance. Copies make that no likelier.
+12. With cost checks on, every solution that I get back has the cost that's given for it.
 
 ## Other rules
 - The difference between two solutions is the number of features that one has and the other lacks, counted
@@ -32,7 +33,8 @@ None.
   the list is full or it's past the margin. It's only left out where it would break rule 8.
 - With a least difference of 1 or more, each runner-up lists the features that it has and the best lacks,
   and those that it lacks and the best has, once for each copy, in the same order on every run.
-- Asking for the runners-up changes nothing, and they don't depend on the trace or on cost checks.
+- Asking for the runners-up changes nothing, even if it fails. They don't depend on the trace, and cost checks
+  only decide whether one with the wrong cost is an error.
 - A paused search's `runners_up()` gives them with any options, as a list of the caller's own.
 - With a least difference, memory grows with the moves taken, and not by a solution for each step.
 - A move that changes nothing is always forbidden, and is only taken if there's no other kind. That's a
@@ -50,4 +52,5 @@ None.
 - The start can be a runner-up.
 - Coming back to a state counts as a repeat however long ago it was visited.
 - The bans of a step that repeats a state already have the longer tenure.
-- `improve` returns no outcome if a step fails. A `Search` keeps all that it had before that step.
+- `improve` returns no outcome if a step fails, or a runner-up has the wrong cost. A `Search` keeps all that
+  it had before.

@@ -67,7 +67,8 @@ demo/ plans a round of 60 deliveries, and shows three alternatives to it. Build 
   feature too, as in `(job, is_anns)`.
 - **A move has to do the same thing to the same solution every time,** if you set a least difference. The
   runners-up are then made by applying the moves again from the start. To choose at random, do it in
-  `offer_moves`, and put what you chose in the move.
+  `offer_moves`, and put what you chose in the move. With `checks_costs`, a runner-up that comes out with
+  another cost is an error. **A wrong solution with the right cost still goes unnoticed.**
 - **Offer only the moves that are legal,** or make the cost say how bad an illegal solution is.
 - In a hot loop, `if not moves.could_win(delta) { continue }` saves working out the features of a move
   that would lose anyway. It doesn't change the search.
@@ -85,13 +86,16 @@ demo/ plans a round of 60 deliveries, and shows three alternatives to it. Build 
 | `steps`, `ending` | How many steps it took, and why it stopped: `:out_of_steps`, `:reached_target` or `:no_moves`. |
 
 It fails with `:wrong_delta` if a move that it takes doesn't change the cost by its delta, and with
-`:cost_overflow` if the cost leaves an Int's range.
+`:cost_overflow` if the cost leaves an Int's range. With a least difference, it fails with
+`:wrong_runner_up(step, listed, actual)` for the first runner-up in the list that doesn't have its listed
+cost when it's made again. Turning `checks_costs` off leaves only the check for overflow.
 
 To watch a search or stop it by the clock, make a `Search`. `run(n)` takes up to n more steps, and
 `step()` takes one and returns it, even past the target. Between calls you can read `current`, `cost`,
 `steps`, `trace`, `best()` and `runners_up()`, which works with any options and makes a new list each time.
 `alternatives()` gives the same runners-up with what each `has` and `lacks`. Without a least difference,
-those two aren't known, and are empty.
+those two aren't known, and are empty. With one, both calls can fail with `:wrong_runner_up`. That leaves
+the search as it was, so you can catch it, take more steps and ask for the best.
 
 ```stet
 var search = tabu.Search.new(jobs, start)
@@ -181,7 +185,7 @@ Ties go to the move that was offered first, so the same input always gives the s
 | `lists_start` | false | Adds the start as an extra runner-up, even if the list is full or it's past the margin. |
 | `target` | none | Stops once the best cost is this or less. |
 | `keeps_trace` | true | Turn it off to save memory on a very long search. |
-| `checks_costs` | true | Checks each step's delta, with a copy of the solution and a call of `cost`. |
+| `checks_costs` | true | Checks each step's delta, with a copy of the solution and a call of `cost`. With a least difference, it also calls `cost` on each runner-up. |
 
 Nearly all of the time goes on looking at moves. bench/ runs the demo's problem with 1,000 stops, or half
 a million moves a step, at about 12 ns a move. With 30 stops, where far more of the moves are forbidden,
@@ -212,8 +216,8 @@ whether or not it keeps its trace. history.stet, pool.stet and changes.stet stat
 - Each step takes a move that your problem offered from the solution before it. Replaying the trace's
   moves from the start gives the solutions that were visited, and their deltas add up to the trace's costs.
 - The `ending` is true, and `improve` and `run` take no step once the target is met.
-- A search only fails if your problem offers a move whose delta is wrong or overflows the cost, and a
-  step that fails changes nothing.
+- If `apply` is repeatable, a search only fails if your problem offers a move whose delta is wrong or
+  overflows the cost, and asking for the runners-up never fails. A step that fails changes nothing.
 
 **The bans**
 
@@ -250,7 +254,7 @@ moves list, the deltas of moves that aren't taken, and that your `apply` does th
 is made again.
 
 **Checked as it runs:** that each visited solution, and so the best one, really has the cost that its deltas
-add up to, unless you turn `checks_costs` off.
+add up to, and that each runner-up that's made again has its listed cost, unless you turn `checks_costs` off.
 
 **Only tested,** mostly against a slow model that keeps every ban and solution, for up to 3,000 steps. Its
 problems include moves that both add and remove a feature, and solutions that have the same features.
@@ -263,5 +267,6 @@ problems include moves that both add and remove a feature, and solutions that ha
 - That it gets out of circles: it reaches every state of small problems, even where moves list no features.
   It may never leave a circle that's longer than the longest tenure, or one where two solutions have the
   same features and cost.
+- Moves with a random part: that every solution which comes back has its cost, and which error is given.
 - Counting each feature's use, when steering starts and stops, and how the tenure shrinks.
 - Which move is taken when all are forbidden, and which when several tie.

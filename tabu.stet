@@ -56,7 +56,8 @@ pub data Options {
   // The trace has an entry for each step, so a very long search may do without it.
   keeps_trace: Bool = true,
   // Checks the delta of each move that's taken, at the price of a copy of the solution and a call
-  // of `cost`. Without this, a wrong delta silently makes every later cost wrong.
+  // of `cost`. Without this, a wrong delta silently makes every later cost wrong. It also checks
+  // the cost of each runner-up that's made again.
   checks_costs: Bool = true,
   // Leaves out any runner-up that costs more than the best cost plus this.
   margin: Int? = none,
@@ -115,18 +116,21 @@ pub data Outcome<P: Problem> {
   alternatives: List<Alternative<P.Solution, P.Feature>> = [],
 }
 
-// A mistake in a Problem. The search is left as it was before that step.
+// A mistake in a Problem. The search is left as it was before that step or question.
 pub type Error =
   // The move's delta takes the cost outside an Int's range.
   | cost_overflow(step: Size)
   // The move's delta promised one cost, and the solution that it made has another.
   | wrong_delta(step: Size, promised: Int, actual: Int)
+  // Applying the moves again, up to this runner-up's step, made a solution with another cost.
+  | wrong_runner_up(step: Size, listed: Int, actual: Int)
 
 Error is Shown {
   fn text(self) -> Text {
     match self {
       :cost_overflow(step) => "the move at step {step} takes the cost outside an Int's range"
       :wrong_delta(step, promised, actual) => "the move at step {step} should make the cost {promised} by its delta, but makes it {actual}"
+      :wrong_runner_up(step, listed, actual) => "the runner-up from step {step} should cost {listed}, but costs {actual} when its moves are applied again"
     }
   }
 }
@@ -151,7 +155,8 @@ pub fn improve<P: Problem>(
     }
   }
 
-  // It only fails if it comes to a solution from which the problem offers a wrong delta.
+  // If `apply` is repeatable, it only fails if it comes to a solution from which the problem offers
+  // a wrong delta.
   claim if fails {
     any stopped: Search<P> {
       stopped.began_with(old problem, old start, options) and stopped.has_wrong_move()
@@ -169,6 +174,10 @@ pub fn improve<P: Problem>(
   // The cost that it gives is the best solution's own.
   claim if succeeds and options.checks_costs {
     result.best.cost == (old problem).cost(result.best.solution)
+  }
+
+  claim if succeeds and options.checks_costs {
+    every found in result.runners_up { history.has_cost(old problem, found.solution, found.cost) }
   }
 
   claim if succeeds { result.best.cost <= (old problem).cost(old start) }
@@ -358,20 +367,28 @@ pub fn Search.best(self) -> read Found<P.Solution> {
 }
 
 // A copy of the runners-up so far, cheapest first. With a least difference, finding each takes a
-// pass over all the steps.
-pub fn Search.runners_up(self) -> List<Found<P.Solution>> {
-  claim @has_runners_up(result)
+// pass over all the steps, and it fails as `alternatives` does.
+pub fn Search.runners_up(self) -> List<Found<P.Solution>> fails Error {
+  claim succeeds and @has_runners_up(result)
 
   @shortlist().0
 }
 
 // The same runners-up. With a least difference, each says how it differs from the best so far.
 // Without one, `has` and `lacks` aren't known, and are empty.
-pub fn Search.alternatives(self) -> List<Alternative<P.Solution, P.Feature>> {
-  claim @has_runners_up(result.map(other => other.found()))
-  claim if @options.least_difference > 0 { @has_differences(result) }
+//
+// With a least difference and cost checks, it fails if one of them doesn't have its listed cost.
+// That takes an `apply` that isn't repeatable, and the claims are only proved for ones that are.
+pub fn Search.alternatives(self) -> List<Alternative<P.Solution, P.Feature>> fails Error {
+  claim succeeds and @has_runners_up(result.map(other => other.found()))
+  claim if succeeds and @options.least_difference > 0 { @has_differences(result) }
 
-  if @journal is some(kept) { return kept.alternatives(@problem, @pool.best, @options) }
+  if @journal is some(kept) {
+    remade = kept.alternatives(@problem, @pool.best, @options)
+    if @options.checks_costs { check_costs(@problem, remade) }
+    return remade
+  }
+
   var others = List<Alternative<P.Solution, P.Feature>>()
   for Found { solution, cost, step } in take @pooled() {
     others.push(Alternative { solution, cost, step, has: [], lacks: [] })
@@ -380,11 +397,24 @@ pub fn Search.alternatives(self) -> List<Alternative<P.Solution, P.Feature>> {
   others
 }
 
+fn check_costs<P: Problem>(problem: P, others: [Alternative<P.Solution, P.Feature>]) fails Error {
+  claim succeeds == every other in others { history.has_cost(problem, other.solution, other.cost) }
+
+  for other in others {
+    actual = problem.cost(other.solution)
+    if actual != other.cost { fail :wrong_runner_up(other.step, other.cost, actual) }
+  }
+}
+
 // An outcome's `runners_up` and `alternatives`.
-fn Search.shortlist(self) -> (List<Found<P.Solution>>, List<Alternative<P.Solution, P.Feature>>) {
-  claim @has_runners_up(result.0) and @has_differences(result.1)
-  claim pool.are_in_order(@pool.best, result.0) and keeps_limits(@pool.best, result.0, @options)
-  claim if @options.least_difference > 0 {
+fn Search.shortlist(self) -> (List<Found<P.Solution>>, List<Alternative<P.Solution, P.Feature>>)
+    fails Error {
+  claim succeeds and @has_runners_up(result.0) and @has_differences(result.1)
+  claim if succeeds {
+    pool.are_in_order(@pool.best, result.0) and keeps_limits(@pool.best, result.0, @options)
+  }
+
+  claim if succeeds and @options.least_difference > 0 {
     identical(result.0, result.1.map(other => other.found()))
   }
 

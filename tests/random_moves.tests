@@ -1,7 +1,7 @@
 // Searches whose `apply` has a random part, so that applying the moves again makes other solutions.
 
 import random
-import tabu { Found, Moves, Options, Problem, Search, improve }
+import tabu { Error, Found, Moves, Options, Problem, Search, improve }
 
 data Job { hours: Int, is_anns: Bool = false }
 
@@ -39,17 +39,24 @@ fn has_its_cost(found: Found<List<Job>>) -> Bool { gap(found.solution).abs() == 
 
 test "runners-up that are made again have their listed costs, or there's an error" {
   options = Options { least_difference: 1, max_runners_up: 5 }
-  var errors = 0
+  var errors = 0, runners_up = List<Found<List<Job>>>()
   for _ in 0..100 {
-    outcome = improve(Shuffled {}, six_jobs(), 100, options) catch _ {
+    outcome = improve(
+      Shuffled {},
+      six_jobs(),
+      100,
+      options,
+    ) catch :wrong_runner_up(_, listed, actual) {
+      expect listed != actual
       errors += 1
       continue
     }
 
-    expect outcome.runners_up.size == 5 and outcome.runners_up.all(has_its_cost)
+    runners_up.append(outcome.runners_up)
   }
 
   expect errors > 0
+  expect runners_up.size == 5 * (100 - errors) and runners_up.all(has_its_cost)
 }
 
 test "with no least difference there's never an error, and every cost is true" {
@@ -60,7 +67,60 @@ test "with no least difference there's never an error, and every cost is true" {
   }
 }
 
+// A number that's its own cost. The one move takes 10 off it, give or take 1.
+data Unsteady {}
+
+Unsteady is Problem {
+  Solution = Int
+  Move = Int
+  Feature = Int
+
+  fn cost(self, number: Int) -> Int { number }
+
+  fn offer_moves(self, number: Int, edit moves: Moves<Int, Int>) {
+    moves.offer(-10, -10, removes: [number])
+  }
+
+  fn apply(self, edit number: Int, change: Int) { number += change + Random.below(3) - 1 }
+}
+
+// Sets how far off each of the next moves will be.
+fn slip(amounts: [Int]) {
+  for amount in amounts { Random.below.answer_next(amount + 1) }
+}
+
+test "the error is for the first wrong runner-up in the list, and a paused search carries on" {
+  options = Options { least_difference: 1 }
+  var search = Search.new(Unsteady {}, 50, options)
+  slip([0, 0, 0, 0])
+  _ = search.run(4)
+
+  // The list is steps 3, 2, 1 and 0, and these slips make 2 and 1 wrong.
+  slip([1, 0, -1])
+  expect search.runners_up() fails :wrong_runner_up(2, 30, 31)
+  slip([1, 0, -1])
+  expect search.alternatives() fails :wrong_runner_up(2, 30, 31)
+  slip([0, 0, 0, 0, 1, 0, -1])
+  expect improve(Unsteady {}, 50, 4, options) fails :wrong_runner_up(2, 30, 31)
+
+  slip([0, 0, 0, 0, 0])
+  expect search.best() == Found { solution: 10, cost: 10, step: 4 }
+  expect search.step()?.cost == 0 and search.best() == Found { solution: 0, cost: 0, step: 5 }
+  expect search.runners_up().map(found => found.solution) == [10, 20, 30, 40, 50]
+}
+
+test "runners-up are taken on trust if costs aren't checked" {
+  slip([0, 0, 1])
+  outcome = improve(Unsteady {}, 50, 2, Options { least_difference: 1, checks_costs: false })
+  expect outcome.runners_up[0] == Found { solution: 41, cost: 40, step: 1 }
+}
+
+expect "{Error.wrong_runner_up(2, 30, 31)}"
+  == "the runner-up from step 2 should cost 30, but costs 31 when its moves are applied again"
+
 type Few = Int where 0 <= it <= 6
+
+fn expect_listed_costs(listed: [Found<List<Job>>]) { expect listed.all(has_its_cost) }
 
 fn expect_true_costs(others: [tabu.Alternative<List<Job>, Job>]) {
   expect others.all(other => gap(other.solution).abs() == other.cost)
@@ -88,16 +148,22 @@ test "with cost checks on, every solution that comes back has its cost, however 
   for steps in 1..=12 {
     _ = search.step()
     expect has_its_cost(search.best()) and gap(search.current).abs() == search.cost
-    {
-      expect search.runners_up().all(has_its_cost)
-      expect_true_costs(search.alternatives())
 
-      outcome = improve(Shuffled {}, jobs, steps, options)
-      expect has_its_cost(outcome.best) and outcome.runners_up.all(has_its_cost)
-      expect_true_costs(outcome.alternatives)
-    } catch _ {
-      // Only solutions that are made again can go wrong.
-      expect least_difference > 0
+    // Each way of asking applies the moves again, so each gets its own chance to go wrong.
+    for way in 0..3 {
+      {
+        match way {
+          0 => expect_listed_costs(search.runners_up())
+          1 => expect_true_costs(search.alternatives())
+          else => {
+            outcome = improve(Shuffled {}, jobs, steps, options)
+            expect_listed_costs([outcome.best].list() + outcome.runners_up)
+            expect_true_costs(outcome.alternatives)
+          }
+        }
+      } catch :wrong_runner_up(_, _, _) {
+        expect least_difference > 0
+      }
     }
   }
 }
