@@ -167,3 +167,32 @@ test "with cost checks on, every solution that comes back has its cost, however 
     }
   }
 }
+
+test "the best is the very solution that was cheapest, whenever it's asked for" (
+  seed: Int,
+  max_runners_up: Few,
+  least_difference: Few,
+  margin: Few?,
+  checks_costs: Bool,
+) {
+  var rng = random.new(seed)
+  jobs = List.filled_by(2 + rng.below(12), at => Job { hours: 3 * at + 1 + rng.below(3) })
+  options = Options {
+    max_runners_up,
+    least_difference: least_difference % 2,
+    margin: margin.map(extra => Int(extra)),
+    checks_costs,
+    patience: 3,
+  }
+
+  var search = Search.new(Shuffled {}, jobs, options), visited = List<Found<List<Job>>>()
+  for step in 0..30 {
+    visited.push(Found { solution: search.current, cost: gap(search.current).abs(), step })
+    expect search.best() == visited.min_by(found => found.cost)
+    if options.least_difference == 0 {
+      expect search.runners_up().all(found => found == visited[found.step])
+    }
+
+    _ = search.step()
+  }
+}
