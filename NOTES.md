@@ -6,7 +6,8 @@ None.
 ## Rules that must always hold
 1. A forbidden move is taken only if it beats the best cost so far, or if every move is forbidden.
 2. Each ban ends on exactly the step it was set to end.
-3. The solution that I get back is the best one visited, so it's never worse than my start.
+3. The solution that I get back is the best one visited, whenever I ask, and even if my moves have a random
+   part. So it's never worse than my start.
 4. The search takes the best move that's available, and never passes up a new best.
 5. The runners-up are in order of cost and then of step, with none listed twice. A candidate (the start,
    or a solution that isn't a repeat) is left out only if it's past the margin, or too near a listed

@@ -92,7 +92,7 @@ cost when it's made again. Turning `checks_costs` off leaves only the check for 
 
 To watch a search or stop it by the clock, make a `Search`. `run(n)` takes up to n more steps, and
 `step()` takes one and returns it, even past the target. Between calls you can read `current`, `cost`,
-`steps`, `trace`, `best()` and `runners_up()`, which works with any options and makes a new list each time.
+`steps`, `trace`, `best()` and `runners_up()`. The last two work with any options, and make a copy each time.
 `alternatives()` gives the same runners-up with what each `has` and `lacks`. Without a least difference,
 those two aren't known, and are empty. With one, both calls can fail with `:wrong_runner_up`. That leaves
 the search as it was, so you can catch it, take more steps and ask for the best.
@@ -193,6 +193,18 @@ it's about 60 ns. Memory grows with the steps and not with the moves: a million 
 with the trace. Two things grow by the square: a very large pool (200,000 runners-up add 10 to 30 s), and
 a move that lists thousands of unchanged features as both added and removed. So list only what changes.
 
+**A large solution** costs the time of a copy:
+
+- on each step, unless you turn `checks_costs` off;
+- when a run of new bests ends, or the first step doesn't beat the start;
+- each time that you ask for the best;
+- for each runner-up that's kept without a least difference, even if it's crowded out later. A best that's
+  beaten becomes one, so that's usually a copy for each new best.
+
+So turn `checks_costs` off, and either set `max_runners_up` to 0 or set a least difference. The steps in a
+run of new bests then take no longer for a large solution than for a small one: 100,000 of them take about
+0.2 s on a list of 100,000 named pupils. Where such runs end every 20 steps or so, the copies make that 8 s.
+
 With a least difference, the search keeps its start and each move with its features, which is about 100
 bytes a step for the demo's problem. Asking for the runners-up takes a pass over all the steps for each one
 that's listed, and then applies the moves once more, up to the latest of them. Ten take under half a second
@@ -267,6 +279,8 @@ problems include moves that both add and remove a feature, and solutions that ha
 - That it gets out of circles: it reaches every state of small problems, even where moves list no features.
   It may never leave a circle that's longer than the longest tenure, or one where two solutions have the
   same features and cost.
-- Moves with a random part: that every solution which comes back has its cost, and which error is given.
+- Moves with a random part: that the best is the very solution that was cheapest, that every solution which
+  comes back has its cost, and which error is given.
+- That a run of new bests takes no longer for a large solution. The scripts in test/ time it.
 - Counting each feature's use, when steering starts and stops, and how the tenure shrinks.
 - Which move is taken when all are forbidden, and which when several tie.

@@ -289,7 +289,7 @@ pub type Search<P: Problem> {
 
   // The best solution was reached by the moves that were taken, and none that was is cheaper.
   claim @history.is_walk_in(@problem, @options.checks_costs)
-  claim @history.has_best(@pool.best)
+  claim @history.has_best(@pool.best) and @pool.has_best_with(@current)
   claim @pool.best.step <= @steps
   claim every step in @trace { @pool.best.cost <= step.cost }
   claim if @pool.best.step > 0 and @options.keeps_trace {
@@ -359,11 +359,11 @@ pub fn Search.new(
   }
 }
 
-// The cheapest solution so far, or the first of them if several tie.
-pub fn Search.best(self) -> read Found<P.Solution> {
-  claim @history.has_best(result)
+// A copy of the cheapest solution so far, or the first of them if several tie.
+pub fn Search.best(self) -> Found<P.Solution> {
+  claim @history.has_best(result) and identical(result, @pool.best)
 
-  @pool.best
+  @pool.copy_best(@current)
 }
 
 // A copy of the runners-up so far, cheapest first. With a least difference, finding each takes a
@@ -384,7 +384,7 @@ pub fn Search.alternatives(self) -> List<Alternative<P.Solution, P.Feature>> fai
   claim if succeeds and @options.least_difference > 0 { @has_differences(result) }
 
   if @journal is some(kept) {
-    remade = kept.alternatives(@problem, @pool.best, @options)
+    remade = kept.alternatives(@problem, @pool, @options)
     if @options.checks_costs { check_costs(@problem, remade) }
     return remade
   }
@@ -429,7 +429,7 @@ fn Search.pooled(self) -> List<Found<P.Solution>> {
   claim @has_runners_up(result)
 
   var listed = @pool.runners_up
-  if @start is some(start) and @pool.best.step != 0 and listed.all(found => found.step != 0) {
+  if @start is some(start) and @pool.best_step != 0 and listed.all(found => found.step != 0) {
     listed.push(start)
   }
 
@@ -463,7 +463,7 @@ pub fn Search.run(edit self, max_steps: Size) -> Ending fails Error {
 }
 
 fn Search.has_reached_target(self) -> Bool {
-  @options.target is some(target) and @pool.best.cost <= target
+  @options.target is some(target) and @pool.best_cost <= target
 }
 
 // Takes one move and says why, or returns none if the problem offers no move.
@@ -547,8 +547,10 @@ pub fn Search.step(edit self) -> Step<P.Move, P.Feature>? fails Error {
     @problem.apply(edit next, offer.move)
     actual = @problem.cost(next)
     if actual != cost { fail :wrong_delta(number, cost, actual) }
+    @pool.leave(@current, cost)
     @current = next
   } else {
+    @pool.leave(@current, cost)
     @problem.apply(edit @current, offer.move)
   }
 
@@ -602,7 +604,7 @@ fn Search.situation(self) -> Situation<P.Feature> {
   Situation {
     step: @steps + 1,
     cost: @cost,
-    best_cost: @pool.best.cost,
+    best_cost: @pool.best_cost,
     bans: @bans,
     states: @states,
     usage: @usage,
@@ -613,7 +615,7 @@ fn Search.situation(self) -> Situation<P.Feature> {
 // Whether the next step steers.
 fn Search.is_steering(self) -> Bool {
   if @options.steering_steps == 0 { return false }
-  steps_since_best = @steps - @pool.best.step
+  steps_since_best = @steps - @pool.best_step
   steps_since_best % (@options.patience + @options.steering_steps) >= @options.patience
 }
 
