@@ -128,8 +128,10 @@ fn Model.is_forbidden(self, bits: Int, change: Change) -> Bool {
   )
 }
 
-fn Model.rarest(self, features: [Int]) -> Int {
-  features.map(feature => @path.count(bits => (bits >> feature) & 1 == 1)).min() else 1_000_000
+fn Model.rarest(self, adds: [Int], removes: [Int]) -> Int {
+  had = adds.map(feature => @path.count(bits => (bits >> feature) & 1 == 1))
+  lacked = removes.map(feature => @path.count(bits => (bits >> feature) & 1 == 0))
+  had.min() else lacked.min() else 1_000_000
 }
 
 fn Model.is_steering(self) -> Bool {
@@ -158,7 +160,7 @@ fn Model.choose(self, bits: Int) -> (Change, Reason)? {
   chosen = try (if allowed.is_empty() { changes } else { allowed }).min_by(
     change => (
       if allowed.is_empty() { @last_visit(bits ^ change.flips) else -1 } else { 0 },
-      if is_steering { @rarest(change.adds(bits)) } else { 0 },
+      if is_steering { @rarest(change.adds(bits), change.removes(bits)) } else { 0 },
       @problem.costs[bits ^ change.flips],
     )
   )

@@ -1,5 +1,6 @@
 // Steering toward doing without a feature.
 
+import random
 import tabu { Moves, Options, Problem, improve }
 import ./problems { Link, Network }
 
@@ -52,4 +53,23 @@ test "steering finds that it's best to switch two things off, among 100 that cos
 
   both = improve(Panel { ..panel, lists_off: true }, start, 2000, Options { target: 0 })
   expect outcome.trace.map(step => step.move) == both.trace.map(step => step.move)
+}
+
+type Few = Int where 0 <= it <= 8
+
+// This needs no model, so it would still notice if the model shared a mistake.
+test "the search is the same whether or not being off is a feature too" (
+  seed: Int,
+  tenure: Few,
+  patience: Few,
+  steering_steps: Few,
+) {
+  var rng = random.new(seed)
+  priced = 1 + rng.below(4)
+  panel = Panel { priced, costs: List.filled_by(1 << priced, _ => rng.below(10)) }
+  start = List.filled_by(priced + rng.below(10), _ => rng.chance(0.5))
+  options = Options { tenure, patience, steering_steps }
+  steps = improve(panel, start, 80, options).trace
+  both = improve(Panel { ..panel, lists_off: true }, start, 80, options).trace
+  expect steps.map(step => (step.move, step.reason)) == both.map(step => (step.move, step.reason))
 }
