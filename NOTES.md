@@ -44,7 +44,10 @@ None.
 - A move that changes the cost but lists no features is forbidden if it leads to a state that's been visited,
   and allowed otherwise. It bans nothing. One that lists a feature as both added and removed goes by the bans.
 - If a change is banned again while it's still banned, it's free once both bans have ended.
-- While steering, a move that adds no feature comes after those that add one, unless it's a new best.
+- While steering, a move that adds no feature but removes some is judged by the one of those that the solution
+  has lacked for the fewest steps. That competes with the counts of moves that add one, and cost settles ties.
+- While steering, a move that lists no features comes last, unless it's a new best. It still comes before any
+  forbidden move if it's allowed, and when every move is forbidden, the state that each leads to counts first.
 - A feature that a move both adds and removes is banned both ways, and stays in the solution. Steering
   counts it as one that the move adds, by all the steps that the solution has had it for.
 - A feature that's added twice counts twice in telling states apart, and is in use until both copies are

@@ -63,8 +63,8 @@ demo/ plans a round of 60 deliveries, and shows three alternatives to it. Build 
   the search knows a move's reverse. Two solutions with the same features and the same cost count as
   one state, and only the first is kept. Nothing checks the features. If moves leave some out, the
   search can circle, or list one solution as several runners-up.
-- **Steering only heads for what a move adds.** To have it try doing without something, make that a
-  feature too, as in `(job, is_anns)`.
+- **Steering heads for what a move adds,** and only looks at what it removes if it adds nothing. So with
+  features like the ones above, it also tries taking a job from Ann.
 - **A move has to do the same thing to the same solution every time,** if you set a least difference. The
   runners-up are then made by applying the moves again from the start. To choose at random, do it in
   `offer_moves`, and put what you chose in the move. With `checks_costs`, a runner-up that comes out with
@@ -166,7 +166,9 @@ features bans nothing, and is forbidden just if it leads to a state that's been 
 
 1. the cheapest move, forbidden or not, if that beats the best cost so far;
 2. or else the cheapest move that's allowed. While steering, it's the allowed move that adds the
-   feature which the solution has had for the fewest steps, and cost only settles ties;
+   feature which the solution has had for the fewest steps, and cost only settles ties. A move that only
+   removes competes by the one of its features that the solution has lacked for the fewest steps, and one
+   that lists no features comes last;
 3. or, if every move is forbidden, the best of those that lead to a new state. If none does, it's the
    one whose state was visited longest ago.
 
@@ -223,7 +225,7 @@ whether or not it keeps its trace. history.stet, pool.stet and changes.stet stat
 - A move that changes neither the cost nor the features is taken only if no other kind was offered.
 - A step that changes the cost but lists no features is given as forbidden just if it's marked as a repeat.
 - A move that would be a new best is never passed up for a dearer one. An allowed move is only passed up for
-  a dearer one while steering, and then for a feature that was counted as rarer.
+  a dearer one while steering, and then for a feature, or the lack of one, that was counted as rarer.
 - It only steers after `patience` steps without a new best.
 - Each step takes a move that your problem offered from the solution before it. Replaying the trace's
   moves from the start gives the solutions that were visited, and their deltas add up to the trace's costs.
@@ -282,5 +284,5 @@ problems include moves that both add and remove a feature, and solutions that ha
 - Moves with a random part: that the best is the very solution that was cheapest, that every solution which
   comes back has its cost, and which error is given.
 - That a run of new bests takes no longer for a large solution. The scripts in test/ time it.
-- Counting each feature's use, when steering starts and stops, and how the tenure shrinks.
+- Counting the steps with and without each feature, when steering starts and stops, and how the tenure shrinks.
 - Which move is taken when all are forbidden, and which when several tie.

@@ -42,8 +42,9 @@ data Rank {
   // For a move that's unavailable, the step that was last in the state that it leads to, if any
   // was. Longer bans can't break a circle once every move is forbidden, but this does.
   last_visit: Int = never_visited,
-  // While steering, the use of the rarest feature that the move adds. Ranking by it, in place of
-  // adding a penalty to the delta, needs no weight that would depend on the scale of the costs.
+  // While steering, the use of the rarest feature that the move adds, or if it adds none, of the
+  // rarest lack that it makes. Ranking by it, in place of adding a penalty to the delta, needs no
+  // weight that would depend on the scale of the costs.
   use: Int = 0,
   delta: Int,
 }

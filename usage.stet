@@ -5,6 +5,7 @@ internal type Usage<Feature: Key + Copy + Owned> { features: Map<Feature, Use> =
 // While the solution has any copies, `past_steps` leaves out that stay, which began on the step
 // `since`.
 data Use { copies: Size = 0, past_steps: Size = 0, since: Size = 0 }
+  where copies == 0 or past_steps <= since
 
 internal fn Usage.new() -> Usage<Feature> { Usage {} }
 
@@ -36,16 +37,25 @@ internal fn Usage.steps_with(self, feature: Feature, removes: [Feature], step: S
   use.past_steps + stay
 }
 
-// Returns the use of the rarest feature that a move on this step adds. A move that adds none leads
-// toward nothing, so that counts as more than any feature's.
+// How many of the solutions so far lacked a feature, given that the current one has at least this
+// many copies. If moves didn't add them all, one has been there since the start.
+fn Usage.steps_without(self, feature: Feature, copies: Int) -> Size {
+  use = @features.get(feature) else return 0
+  if 0 < copies <= use.copies { use.since - use.past_steps } else { 0 }
+}
+
+// Returns the use of the rarest feature that a move on this step adds. For a move that adds none,
+// it's that of the rarest lack that the move makes. A move that lists no features leads toward
+// nothing, so that counts as more than any other.
 internal fn Usage.rarest(self, adds: [Feature], removes: [Feature], step: Size) -> Int {
   claim every feature in adds { result <= @steps_with(feature, removes, step) }
   claim if adds.is_empty() {
-    result == Int.max_value()
+    @is_rarest_lack(result, removes)
   } else {
     any feature in adds { result == @steps_with(feature, removes, step) }
   }
 
+  if adds.is_empty() { return @rarest_lack(removes) }
   var least = Int.max_value()
   for feature in adds {
     least = min(least, @steps_with(feature, removes, step))
@@ -55,4 +65,22 @@ internal fn Usage.rarest(self, adds: [Feature], removes: [Feature], step: Size) 
   }
 
   least
+}
+
+fn Usage.rarest_lack(self, removes: [Feature]) -> Int {
+  claim @is_rarest_lack(result, removes)
+
+  // Most such moves remove one feature, and a Map for each would make steering three times as slow.
+  if removes is [only] { return @steps_without(only, 1) }
+  var counts = Map<Feature, Int>()
+  for feature in removes { counts.increment(feature) }
+  var least = Int.max_value()
+  for feature, copies in counts { least = min(least, @steps_without(feature, copies)) }
+  least
+}
+
+spec fn Usage.is_rarest_lack(self, steps: Int, removes: [Feature]) -> Bool {
+  if removes.is_empty() { return steps == Int.max_value() }
+  (every feature in removes { steps <= @steps_without(feature, removes.count_of(feature)) })
+    and any feature in removes { steps == @steps_without(feature, removes.count_of(feature)) }
 }

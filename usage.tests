@@ -28,6 +28,23 @@ test "the use of a feature that the solution still has includes its current stay
   expect usage.rarest(adds: ['k'], removes: ['k'], step: 9) == 9
 }
 
+test "a move that only removes is judged by the feature that was lacked for the fewest steps" {
+  var usage = Usage<Char>.new()
+  usage.record(added: ['a'], removed: ['b'], step: 2)
+  usage.record(added: ['c'], removed: [], step: 4)
+  usage.record(added: ['b'], removed: [], step: 5)
+  expect usage.rarest([], ['c'], 9) == 4 and usage.rarest([], ['c', 'b'], 9) == 3
+  expect usage.rarest([], ['c', 'a', 'b'], 9) == 2 and usage.rarest([], ['c', 'k'], 9) == 0
+  expect usage.rarest(['c'], ['k'], 9) == 5 and usage.rarest([], [], 9) == Int.max_value()
+}
+
+test "a feature was never lacked if a move removes more copies than were added" {
+  var usage = Usage<Char>.new()
+  usage.record(added: ['a', 'b', 'b'], removed: ['c'], step: 3)
+  expect usage.rarest([], ['a', 'a'], 9) == 0 and usage.rarest([], ['b', 'b'], 9) == 3
+  expect usage.rarest([], ['c'], 9) == 0
+}
+
 type Color = red | green | blue
 type Colors = List<Color> where it.size <= 3
 
@@ -41,6 +58,13 @@ test "a feature's use is how many solutions had it" (start: Colors, moves: List<
 
     usage.record(adds, removes, solutions.size)
     solutions.push(next + adds)
+
+    // Removing every copy shows what the start had.
+    latest = solutions[solutions.size - 1]
+    for color in latest {
+      expect usage.rarest([], latest.filter(other => other == color), solutions.size)
+        == solutions.count(solution => not solution.has(color))
+    }
 
     // What the start had can't be known until it has all been removed.
     for color in Color.all {
