@@ -43,6 +43,12 @@ internal fn States.visit(
     (result is not none) == (old self).has_visited(cost)
   }
 
+  claim if result is not none {
+    any state, _ in old @last_visits { state.1 == cost }
+  }
+
+  claim every state, _ in @last_visits { state.1 == cost or (old @last_visits).has(state) }
+
   for feature in added { @fingerprint = plus(@fingerprint, @number_of(feature)) }
   for feature in removed { @fingerprint = minus(@fingerprint, @number_of(feature)) }
   @last_visits.put((@fingerprint, cost), step)

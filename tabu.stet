@@ -243,6 +243,7 @@ pub fn improve<P: Problem>(
   }
 
   (runners_up, alternatives) = search.shortlist()
+  proof history.visits_have_their_costs(search.history, old problem, options.checks_costs)
   Outcome {
     best: search.best(),
     runners_up,
@@ -385,6 +386,8 @@ pub fn Search.alternatives(self) -> List<Alternative<P.Solution, P.Feature>> fai
 
   if @journal is some(kept) {
     remade = kept.alternatives(@problem, @pool, @options)
+    proof history.visits_have_their_costs(@history, @problem, @options.checks_costs)
+    prove every other in remade { pool.is_among(other.found(), @history.first_visits()) }
     if @options.checks_costs { check_costs(@problem, remade) }
     return remade
   }
@@ -412,6 +415,10 @@ fn Search.shortlist(self) -> (List<Found<P.Solution>>, List<Alternative<P.Soluti
   claim succeeds and @has_runners_up(result.0) and @has_differences(result.1)
   claim if succeeds {
     pool.are_in_order(@pool.best, result.0) and keeps_limits(@pool.best, result.0, @options)
+  }
+
+  claim if succeeds {
+    every found in result.0 { pool.is_among(found, @history.first_visits()) }
   }
 
   claim if succeeds and @options.least_difference > 0 {
@@ -533,6 +540,8 @@ pub fn Search.step(edit self) -> Step<P.Move, P.Feature>? fails Error {
   var moves = choosing.Moves<P.Move, P.Feature>.new(@situation())
   @problem.offer_moves(@current, edit moves)
   offered = moves.offered
+  prove history.offers_from(@problem, @current, @situation()) is some(made)
+    and identical(made, offered)
   Choice { offer, reason } = moves.choice() else {
     @offered = offered
     return none

@@ -68,14 +68,41 @@ internal fn Usage.rarest(self, adds: [Feature], removes: [Feature], step: Size) 
 }
 
 fn Usage.rarest_lack(self, removes: [Feature]) -> Int {
-  claim @is_rarest_lack(result, removes)
+  claim result >= 0 and @is_rarest_lack(result, removes)
 
   // Most such moves remove one feature, and a Map for each would make steering three times as slow.
   if removes is [only] { return @steps_without(only, 1) }
   var counts = Map<Feature, Int>()
-  for feature in removes { counts.increment(feature) }
+  for at, feature in removes {
+    invariant every other: Feature { (counts.get(other) else 0) == removes[..at].count_of(other) }
+    invariant counts.size <= @features.size
+    invariant every other, copies in counts { @features.has(other) and copies <= at }
+
+    // One that has never changed was never lacked.
+    if not @features.has(feature) { return 0 }
+    if edit counts.get(feature) is some(copies) {
+      copies += 1
+    } else {
+      // The Map has room. The claims on choosing a move need that, to know that ranking it returns.
+      proof pigeonhole(counts.keys() + [feature], other => other, @features.keys())
+      counts[feature] = 1
+    }
+  }
+
+  prove every feature in removes { counts.get(feature) == removes.count_of(feature) }
   var least = Int.max_value()
-  for feature, copies in counts { least = min(least, @steps_without(feature, copies)) }
+  for at, feature in removes {
+    invariant least >= 0
+      and every done in removes[..at] { least <= @steps_without(done, removes.count_of(done)) }
+    invariant if at == 0 {
+      least == Int.max_value()
+    } else {
+      any done in removes { least == @steps_without(done, removes.count_of(done)) }
+    }
+
+    least = min(least, @steps_without(feature, counts[feature]))
+  }
+
   least
 }
 

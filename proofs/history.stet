@@ -78,6 +78,17 @@ internal proof fn best_has_its_cost<P: Problem>(
   claim if checks_costs { has_cost(problem, best.solution, best.cost) }
 }
 
+internal proof fn visits_have_their_costs<P: Problem>(
+  story: History<P>,
+  problem: P,
+  checks_costs: Bool,
+) {
+  require story.is_walk_in(problem, checks_costs)
+  claim if checks_costs {
+    every found in story.first_visits() { has_cost(problem, found.solution, found.cost) }
+  }
+}
+
 internal proof fn stops_at_best<P: Problem>(
   story: History<P>,
   best: Found<P.Solution>,
