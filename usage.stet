@@ -57,7 +57,13 @@ internal fn Usage.rarest(self, adds: [Feature], removes: [Feature], step: Size) 
 
   if adds.is_empty() { return @rarest_lack(removes) }
   var least = Int.max_value()
-  for feature in adds {
+  for at, feature in adds {
+    invariant if at == 0 {
+      least == Int.max_value()
+    } else {
+      any done in adds { least == @steps_with(done, removes, step) }
+    }
+
     least = min(least, @steps_with(feature, removes, step))
 
     // None can be rarer, and each feature that has never changed costs a pass over `removes`.
