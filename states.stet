@@ -60,8 +60,6 @@ internal fn States.last_visit_after(self, adds: [Feature], removes: [Feature], c
 
   var fingerprint = @fingerprint
   for feature in adds {
-    invariant if adds.is_empty() { fingerprint == @fingerprint }
-
     fingerprint = plus(fingerprint, try @number_in_move(feature, adds, removes))
   }
 

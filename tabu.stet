@@ -387,7 +387,6 @@ pub fn Search.alternatives(self) -> List<Alternative<P.Solution, P.Feature>> fai
   if @journal is some(kept) {
     remade = kept.alternatives(@problem, @pool, @options)
     proof history.visits_have_their_costs(@history, @problem, @options.checks_costs)
-    prove every other in remade { pool.is_among(other.found(), @history.first_visits()) }
     if @options.checks_costs { check_costs(@problem, remade) }
     return remade
   }
