@@ -189,11 +189,11 @@ Ties go to the move that was offered first, so the same input always gives the s
 | `keeps_trace` | true | Turn it off to save memory on a very long search. |
 | `checks_costs` | true | Checks each step's delta, with a copy of the solution and a call of `cost`. With a least difference, it also calls `cost` on each runner-up. |
 
-Nearly all of the time goes on looking at moves. bench/ runs the demo's problem with 1,000 stops, or half
-a million moves a step, at about 12 ns a move. With 30 stops, where far more of the moves are forbidden,
-it's about 60 ns. Memory grows with the steps and not with the moves: a million steps take about 200 MB
-with the trace. Two things grow by the square: a very large pool (200,000 runners-up add 10 to 30 s), and
-a move that lists thousands of unchanged features as both added and removed. So list only what changes.
+Unless a solution is large, nearly all of the time goes on looking at moves. bench/ runs the demo's problem
+with 1,000 stops, or half a million moves a step, at about 12 ns a move. With 30 stops, where far more of the
+moves are forbidden, it's about 60 ns. Memory grows with the steps and not with the moves: a million steps take
+about 200 MB with the trace. Two things grow by the square: a very large pool (200,000 runners-up add 10 to
+30 s), and a move that lists thousands of unchanged features as both added and removed. So list only what changes.
 
 **A large solution** costs the time of a copy:
 
@@ -225,7 +225,8 @@ whether or not it keeps its trace. history.stet, pool.stet and changes.stet stat
 - A move that changes neither the cost nor the features is taken only if no other kind was offered.
 - A step that changes the cost but lists no features is given as forbidden just if it's marked as a repeat.
 - A move that would be a new best is never passed up for a dearer one. An allowed move is only passed up for
-  a dearer one while steering, and then for a feature, or the lack of one, that was counted as rarer.
+  a dearer one while steering, and then for a feature, or the lack of one, that was counted as rarer. A move
+  that lists no features counts as the least rare.
 - It only steers after `patience` steps without a new best.
 - Each step takes a move that your problem offered from the solution before it. Replaying the trace's
   moves from the start gives the solutions that were visited, and their deltas add up to the trace's costs.
@@ -273,9 +274,9 @@ add up to, and that each runner-up that's made again has its listed cost, unless
 **Only tested,** mostly against a slow model that keeps every ban and solution, for up to 3,000 steps. Its
 problems include moves that both add and remove a feature, and solutions that have the same features.
 
-- Which states count as visited. That decides which steps are marked as repeats and which moves without
-  features are forbidden, and so that the runners-up hold no state twice and miss none. Repeats are also
-  tested with copies of thousands of features.
+- Which states count as visited, and so which steps are marked as repeats, which moves without features are
+  forbidden, and that the runners-up hold no state twice and miss none. Repeats are also tested with copies
+  of thousands of features.
 - That the least difference, the margin and `lists_start` change no step, nor the best solution, and that
   a search with `lists_start` lists all that the same search without it does, in the same order.
 - That it gets out of circles: it reaches every state of small problems, even where moves list no features.

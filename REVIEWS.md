@@ -1,5 +1,7 @@
 # Reviews
 
+The two bugs below have been fixed, and the owner has decided each question. NOTES.md has today's rules.
+
 ## 2027-01-07, at 24fcf61
 One bug was found. Everything was tried from a separate program that added the package.
 
