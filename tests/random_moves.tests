@@ -2,6 +2,7 @@
 
 import random
 import tabu { Error, Found, Moves, Options, Problem, Search, improve }
+import ./problems { Counter }
 
 data Job { hours: Int, is_anns: Bool = false }
 
@@ -67,22 +68,7 @@ test "with no least difference there's never an error, and every cost is true" {
   }
 }
 
-// A number that's its own cost. The one move takes 10 off it, give or take 1.
-data Unsteady {}
-
-Unsteady is Problem {
-  Solution = Int
-  Move = Int
-  Feature = Int
-
-  fn cost(self, number: Int) -> Int { number }
-
-  fn offer_moves(self, number: Int, edit moves: Moves<Int, Int>) {
-    moves.offer(-10, -10, removes: [number])
-  }
-
-  fn apply(self, edit number: Int, change: Int) { number += change + Random.below(3) - 1 }
-}
+const unsteady = Counter { change: -10, delta: -10, is_unsteady: true }
 
 // Sets how far off each of the next moves will be.
 fn slip(amounts: [Int]) {
@@ -91,7 +77,7 @@ fn slip(amounts: [Int]) {
 
 test "the error is for the first wrong runner-up in the list, and a paused search carries on" {
   options = Options { least_difference: 1 }
-  var search = Search.new(Unsteady {}, 50, options)
+  var search = Search.new(unsteady, 50, options)
   slip([0, 0, 0, 0])
   _ = search.run(4)
 
@@ -101,7 +87,7 @@ test "the error is for the first wrong runner-up in the list, and a paused searc
   slip([1, 0, -1])
   expect search.alternatives() fails :wrong_runner_up(2, 30, 31)
   slip([0, 0, 0, 0, 1, 0, -1])
-  expect improve(Unsteady {}, 50, 4, options) fails :wrong_runner_up(2, 30, 31)
+  expect improve(unsteady, 50, 4, options) fails :wrong_runner_up(2, 30, 31)
 
   slip([0, 0, 0, 0, 0])
   expect search.best() == Found { solution: 10, cost: 10, step: 4 }
@@ -111,7 +97,7 @@ test "the error is for the first wrong runner-up in the list, and a paused searc
 
 test "runners-up are taken on trust if costs aren't checked" {
   slip([0, 0, 1])
-  outcome = improve(Unsteady {}, 50, 2, Options { least_difference: 1, checks_costs: false })
+  outcome = improve(unsteady, 50, 2, Options { least_difference: 1, checks_costs: false })
   expect outcome.runners_up[0] == Found { solution: 41, cost: 40, step: 1 }
 }
 

@@ -1,35 +1,17 @@
 // Which steps are called repeats, when a solution can have several copies of a feature.
 
 import random
-import tabu { Moves, Options, Problem, improve }
-
-// Offers these changes one at a time. A solution is how many of them have been made.
-data Chain { start_cost: Int, changes: List<Change> }
-data Change { delta: Int = 0, adds: List<Int>, removes: List<Int> = [] }
-
-Chain is Problem {
-  Solution = Int
-  Move = Int
-  Feature = Int
-
-  fn cost(self, made: Int) -> Int { @start_cost + @changes[..made].sum(change => change.delta) }
-
-  fn offer_moves(self, made: Int, edit moves: Moves<Int, Int>) {
-    change = @changes.get(made) else return
-    moves.offer(made + 1, change.delta, change.adds, change.removes)
-  }
-
-  fn apply(self, edit made: Int, to: Int) { made = to }
-}
+import tabu { Options, improve }
+import ./problems { Chain, Change }
 
 // Adds 1 to 2n, splits the 2n into two copies of n, and joins them again.
-fn split_and_join(n: Int) -> Chain {
+fn split_and_join(n: Int) -> Chain<Int> {
   Chain {
     start_cost: 20,
     changes: [
-      Change { delta: -10, adds: List.filled_by(2 * n, at => at + 1) },
-      Change { adds: [n, n], removes: [2 * n] },
-      Change { adds: [2 * n], removes: [n, n] },
+      Change { cost: 10, adds: List.filled_by(2 * n, at => at + 1) },
+      Change { cost: 10, adds: [n, n], removes: [2 * n] },
+      Change { cost: 10, adds: [2 * n], removes: [n, n] },
     ],
   }
 }
@@ -57,12 +39,14 @@ test "a step repeats just the last one that had the same copies of each feature"
   // Half of the splits are undone at once, so that some steps do repeat.
   var rng = random.new(seed)
   coins = List.filled_by(1000, at => at + 1)
-  var changes: List<Change> = [Change { adds: coins }]
+  var changes: List<Change<Int>> = [Change { cost: 0, adds: coins }]
   for coin in coins {
     count = 2 + rng.below(3)
     parts = List.filled(count, max(coin / count, 1))
-    changes.push(Change { adds: parts, removes: [coin] })
-    if rng.chance(0.5) { changes.push(Change { adds: [coin], removes: parts }) }
+    changes.push(Change { cost: 0, adds: parts, removes: [coin] })
+    if rng.chance(0.5) {
+      changes.push(Change { cost: 0, adds: [coin], removes: parts })
+    }
   }
 
   var copies = List.filled(coins.size + 1, 0)

@@ -1,34 +1,14 @@
 // Which solutions are listed as runners-up, on problems that offer one move at a time.
 
-import tabu { Alternative, Moves, Options, Problem, Search, improve }
-import ./problems { Link, Network }
+import tabu { Alternative, Options, Search, improve }
+import ./problems { Chain, Change, walk }
 
-// Each place is given by its features and its cost, and is reached on the step of the same number.
-fn walk(places: [(Str, Int)]) -> Network {
-  var links = List<Link>()
-  for to in 1..places.size {
-    (before, after) = (places[to - 1].0, places[to].0)
-    links.push(Link {
-      from: to - 1,
-      to,
-      adds: only_in(after, before),
-      removes: only_in(before, after),
-    })
-  }
-
-  Network { costs: places.map(place => place.1), links }
-}
-
-fn only_in(features: Str, others: Str) -> List<Char> {
-  features.char_list().filter(feature => not others.char_list().has(feature))
-}
-
-fn downhill() -> Network {
+fn downhill() -> Chain<Char> {
   walk([("", 50), ("a", 40), ("ab", 30), ("abc", 20), ("abcd", 10)])
 }
 
 // The runners-up mustn't depend on the trace or on cost checks, or on how they're asked for.
-fn alternatives(problem: Network, options: Options) -> List<Alternative<Int, Char>> {
+fn alternatives(problem: Chain<Char>, options: Options) -> List<Alternative<Int, Char>> {
   var search = Search.new(problem, 0, options)
   _ = search.run(99)
   others = search.alternatives()
@@ -47,7 +27,7 @@ fn alternatives(problem: Network, options: Options) -> List<Alternative<Int, Cha
   others
 }
 
-fn listed(problem: Network, options: Options) -> List<Int> {
+fn listed(problem: Chain<Char>, options: Options) -> List<Int> {
   alternatives(problem, options).map(other => Int(other.step))
 }
 
@@ -114,36 +94,20 @@ test "a solution that's far from the best is left out if it's near an earlier ru
 }
 
 test "each copy of a feature counts, and cost doesn't" {
-  links: List<Link> = [
-    Link { from: 0, to: 1, adds: ['a', 'a'], removes: ['x'] },
-    Link { from: 1, to: 2, adds: ['a'], removes: ['a'] },
+  changes: List<Change<Char>> = [
+    Change { cost: 2, adds: ['a', 'a'], removes: ['x'] },
+    Change { cost: 3, adds: ['a'], removes: ['a'] },
   ]
 
-  copies = Network { costs: [1, 2, 3], links }
+  copies = Chain { start_cost: 1, changes }
   expect described(alternatives(copies, Options { least_difference: each(1, 3) })) == ["1 +a +a -x"]
   expect listed(copies, Options {}) == [1, 2]
   expect listed(copies, Options { least_difference: 4 }) == []
 }
 
-// A Network whose moves to one place promise the wrong cost.
-data Mispriced { network: Network, place: Int }
-
-Mispriced is Problem {
-  Solution = Int
-  Move = Int
-  Feature = Char
-
-  fn cost(self, place: Int) -> Int { @network.cost(place) + Int(place == @place) }
-
-  fn offer_moves(self, place: Int, edit moves: Moves<Int, Char>) {
-    @network.offer_moves(place, edit moves)
-  }
-
-  fn apply(self, edit place: Int, to: Int) { place = to }
-}
-
 test "a step that fails changes no runner-up" {
-  problem = Mispriced { network: walk([("", 5), ("a", 3), ("", 5), ("bc", 1)]), place: 3 }
+  var problem = walk([("", 5), ("a", 3), ("", 5), ("bc", 1)])
+  problem.changes[2].surcharge = 1
   var search =
     Search.new(problem, 0, Options { least_difference: 1, keeps_trace: each(true, false) })
   _ = search.run(2)
