@@ -1,4 +1,5 @@
-type Color = red | green | blue
+import ./colors { Color }
+
 data Move { adds: List<Color>, removes: List<Color> }
 type Moves = List<Move> where it.size <= 12
 

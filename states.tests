@@ -1,3 +1,5 @@
+import ./colors { Color, Colors }
+
 test "a state is known by its features, whatever the way to it" {
   var states = States<Char>.new(0)
   expect states.visit(added: ['a'], removed: [], cost: 0, step: 1) is none
@@ -70,9 +72,6 @@ test "a feature that a move both adds and removes leads nowhere new, even if it 
   expect states.last_visit_after(adds: ['k', 'k'], removes: ['k'], cost: 5) is none
   expect states.last_visit_after(adds: ['k'], removes: ['k', 'z'], cost: 5) is none
 }
-
-type Color = red | green | blue
-type Colors = List<Color> where it.size <= 3
 
 test "looking ahead agrees with taking the move" (moves: List<(Colors, Colors, Bool)>) {
   var states = States<Color>.new(0)

@@ -1,3 +1,5 @@
+import ./colors { Color, Colors }
+
 test "a feature's use adds up over its stays" {
   var usage = Usage<Char>.new()
   usage.record(added: ['a'], removed: [], step: 2)
@@ -44,9 +46,6 @@ test "a feature was never lacked if a move removes more copies than were added" 
   expect usage.rarest([], ['a', 'a'], 9) == 0 and usage.rarest([], ['b', 'b'], 9) == 3
   expect usage.rarest([], ['c'], 9) == 0
 }
-
-type Color = red | green | blue
-type Colors = List<Color> where it.size <= 3
 
 test "a feature's use is how many solutions had it" (start: Colors, moves: List<(Colors, Colors)>) {
   var usage = Usage<Color>.new(), solutions: List<List<Color>> = [start]

@@ -3,20 +3,21 @@
 
 import random
 import tabu { Found, Moves, Options, Outcome, Problem, Reason, Search, Step, improve }
+import ./helpers { Few, as_found }
 
 const feature_count = 6
 const bit_count = feature_count + 1
 
 // A solution's bits index its cost. All but the top one are its features, so each solution has a
 // twin with the same features, which may or may not cost the same.
-data Landscape { costs: List<Int>, changes: List<List<Change>>, skips_losers: Bool }
+data Landscape { costs: List<Int>, flips: List<List<Flip>>, skips_losers: Bool }
 
-// A move flips some bits. It also both adds and removes the features that it keeps.
-data Change { flips: Int, keeps: Int }
+// A move flips the bits of its mask. It also both adds and removes the features that it keeps.
+data Flip { mask: Int, keeps: Int }
 
-fn Change.adds(self, bits: Int) -> List<Int> { features_of((@flips & ~bits) | @keeps) }
+fn Flip.adds(self, bits: Int) -> List<Int> { features_of((@mask & ~bits) | @keeps) }
 
-fn Change.removes(self, bits: Int) -> List<Int> { features_of((@flips & bits) | @keeps) }
+fn Flip.removes(self, bits: Int) -> List<Int> { features_of((@mask & bits) | @keeps) }
 
 fn features_of(bits: Int) -> List<Int> {
   List.filled_by(feature_count, at => at).filter(at => (bits >> at) & 1 == 1)
@@ -28,20 +29,20 @@ fn Landscape.state(self, bits: Int) -> (Int, Int) { (bits % (1 << feature_count)
 
 Landscape is Problem {
   Solution = Int
-  Move = Change
+  Move = Flip
   Feature = Int
 
   fn cost(self, bits: Int) -> Int { @costs[bits] }
 
-  fn offer_moves(self, bits: Int, edit moves: Moves<Change, Int>) {
-    for change in @changes[bits] {
-      delta = @costs[bits ^ change.flips] - @costs[bits]
+  fn offer_moves(self, bits: Int, edit moves: Moves<Flip, Int>) {
+    for flip in @flips[bits] {
+      delta = @costs[bits ^ flip.mask] - @costs[bits]
       if @skips_losers and not moves.could_win(delta) { continue }
-      moves.offer(change, delta, change.adds(bits), change.removes(bits))
+      moves.offer(flip, delta, flip.adds(bits), flip.removes(bits))
     }
   }
 
-  fn apply(self, edit bits: Int, change: Change) { bits ^= change.flips }
+  fn apply(self, edit bits: Int, flip: Flip) { bits ^= flip.mask }
 }
 
 // Each solution has its own few moves, which flip up to three bits. Now and then it has none.
@@ -50,17 +51,17 @@ fn landscape(seed: Int, reaches_twins: Bool, keeps_features: Bool) -> Landscape 
   spread = 1 + rng.below(40)  // A small one makes many ties.
   costs = List.filled_by(1 << bit_count, _ => rng.between(-spread, spread))
   flippable = if reaches_twins { bit_count } else { feature_count }
-  changes = List.filled_by(1 << bit_count, bits => {
+  flips = List.filled_by(1 << bit_count, bits => {
     count = if rng.chance(0.005) { 0 } else { 1 + rng.below(7) }
     List.filled_by(count, _ => {
-      var flips = 0
-      for _ in 0..=rng.below(3) { flips ^= 1 << rng.below(flippable) }
+      var mask = 0
+      for _ in 0..=rng.below(3) { mask ^= 1 << rng.below(flippable) }
       chosen = if keeps_features and rng.chance(0.4) { rng.below(1 << feature_count) } else { 0 }
-      Change { flips, keeps: chosen & bits & ~flips }
+      Flip { mask, keeps: chosen & bits & ~mask }
     })
   })
 
-  Landscape { costs, changes, skips_losers: rng.chance(0.5) }
+  Landscape { costs, flips, skips_losers: rng.chance(0.5) }
 }
 
 data Ban { feature: Int, is_on_adding: Bool, end: Int }
@@ -71,7 +72,7 @@ data Model {
   tenure: Int,
   path: List<Int>,  // The solution after each step, from step 0.
   bans: List<Ban> = [],
-  trace: List<Step<Change, Int>> = [],
+  trace: List<Step<Flip, Int>> = [],
   calm_steps: Int = 0,
 }
 
@@ -119,9 +120,9 @@ fn Model.best(self) -> Found<Int> {
   Found { solution: @path[step], cost: @problem.costs[@path[step]], step }
 }
 
-fn Model.is_forbidden(self, bits: Int, change: Change) -> Bool {
-  (adds, removes) = (change.adds(bits), change.removes(bits))
-  if adds.is_empty() and removes.is_empty() { return @last_visit(bits ^ change.flips) is not none }
+fn Model.is_forbidden(self, bits: Int, flip: Flip) -> Bool {
+  (adds, removes) = (flip.adds(bits), flip.removes(bits))
+  if adds.is_empty() and removes.is_empty() { return @last_visit(bits ^ flip.mask) is not none }
   step = @path.size
   @bans.any(
     ban => step < ban.end and (if ban.is_on_adding { adds } else { removes }).has(ban.feature)
@@ -144,24 +145,23 @@ fn Model.last_visit(self, bits: Int) -> Int? {
   @path.find_last_where(earlier => @problem.state(earlier) == state)
 }
 
-fn Model.choose(self, bits: Int) -> (Change, Reason)? {
-  first = try @problem.changes[bits].first()
-  changes = @problem.changes[bits].filter(
-    change => @problem.state(bits ^ change.flips) != @problem.state(bits)
-  )
-  cheapest = changes.min_by(change => @problem.costs[bits ^ change.flips])
-    else return (first, :all_forbidden)
-  allowed = changes.filter(change => not @is_forbidden(bits, change))
-  if @problem.costs[bits ^ cheapest.flips] < @best().cost {
+fn Model.choose(self, bits: Int) -> (Flip, Reason)? {
+  first = try @problem.flips[bits].first()
+  flips =
+    @problem.flips[bits].filter(flip => @problem.state(bits ^ flip.mask) != @problem.state(bits))
+  cheapest =
+    flips.min_by(flip => @problem.costs[bits ^ flip.mask]) else return (first, :all_forbidden)
+  allowed = flips.filter(flip => not @is_forbidden(bits, flip))
+  if @problem.costs[bits ^ cheapest.mask] < @best().cost {
     return (cheapest, if allowed.has(cheapest) { :allowed } else { :beats_best })
   }
 
   is_steering = @is_steering()
-  chosen = try (if allowed.is_empty() { changes } else { allowed }).min_by(
-    change => (
-      if allowed.is_empty() { @last_visit(bits ^ change.flips) else -1 } else { 0 },
-      if is_steering { @rarest(change.adds(bits), change.removes(bits)) } else { 0 },
-      @problem.costs[bits ^ change.flips],
+  chosen = try (if allowed.is_empty() { flips } else { allowed }).min_by(
+    flip => (
+      if allowed.is_empty() { @last_visit(bits ^ flip.mask) else -1 } else { 0 },
+      if is_steering { @rarest(flip.adds(bits), flip.removes(bits)) } else { 0 },
+      @problem.costs[bits ^ flip.mask],
     )
   )
 
@@ -171,9 +171,9 @@ fn Model.choose(self, bits: Int) -> (Change, Reason)? {
 fn Model.step(edit self) -> Bool {
   number = @path.size
   before = @path[number - 1]
-  (change, reason) = @choose(before) else return false
+  (flip, reason) = @choose(before) else return false
   is_steering = @is_steering()
-  after = before ^ change.flips
+  after = before ^ flip.mask
   repeats = @last_visit(after).map(step => Size(step))
 
   @calm_steps = if repeats is none { @calm_steps + 1 } else { 0 }
@@ -183,8 +183,8 @@ fn Model.step(edit self) -> Bool {
     @tenure = max(@tenure - @tenure / 10 - 1, @options.tenure)
   }
 
-  adds = change.adds(before)
-  removes = change.removes(before)
+  adds = flip.adds(before)
+  removes = flip.removes(before)
   bans_end = number + 1 + @tenure
   for feature in adds {
     @bans.push(Ban { feature, is_on_adding: false, end: bans_end })
@@ -198,7 +198,7 @@ fn Model.step(edit self) -> Bool {
   @path.push(after)
   @trace.push(Step {
     number,
-    move: change,
+    move: flip,
     adds,
     removes,
     reason,
@@ -217,7 +217,7 @@ fn compare(
   start: Int,
   max_steps: Size,
   options: Options,
-) -> List<Step<Change, Int>> {
+) -> List<Step<Flip, Int>> {
   var model = Model { problem, options, tenure: options.tenure, path: [start] }
   target = options.target else Int.min_value()
   while model.trace.size < max_steps and model.best().cost > target and model.step() {}
@@ -227,11 +227,9 @@ fn compare(
   expect outcome.trace == model.trace and outcome.steps == model.trace.size
   expect outcome.best == ranking[0]
   expect outcome.runners_up == model.runners_up()
-  expect outcome.alternatives.size
-    == if options.least_difference > 0 { outcome.runners_up.size } else { 0 }
-  for at, other in outcome.alternatives {
-    expect Found { solution: other.solution, cost: other.cost, step: other.step }
-      == outcome.runners_up[at]
+  expect as_found(outcome.alternatives)
+    == if options.least_difference > 0 { outcome.runners_up } else { [] }
+  for other in outcome.alternatives {
     expect other.has.sorted() == features_of(other.solution & ~outcome.best.solution)
     expect other.lacks.sorted() == features_of(outcome.best.solution & ~other.solution)
   }
@@ -252,7 +250,6 @@ fn compare(
 
 type Start = Int where 0 <= it < 1 << feature_count
 type Steps = Int where 0 <= it <= 60
-type Few = Int where 0 <= it <= 8
 type Margin = Int where -2 <= it <= 40
 
 test "it agrees with the model" (
@@ -293,7 +290,7 @@ test "it agrees with the model" (
 test "it agrees with the model on long searches, which meet every kind of step" {
   options =
     each(Options {}, Options { tenure: 2, max_extra_tenure: 3, relax_after: 2, patience: 9 })
-  var steps = List<Step<Change, Int>>()
+  var steps = List<Step<Flip, Int>>()
   (reaches_twins, keeps_features) = (each(false, true), each(false, true))
   for seed in 0..10 {
     steps.append(compare(landscape(seed, reaches_twins, keeps_features), 0, 200, options))
@@ -305,7 +302,7 @@ test "it agrees with the model on long searches, which meet every kind of step" 
 
 test "it agrees with the model on moves that both add and remove a feature" {
   // The searches are short and many, since a feature that has never changed is a case of its own.
-  var steps = List<Step<Change, Int>>()
+  var steps = List<Step<Flip, Int>>()
   for seed in 0..300 {
     problem = landscape(seed, reaches_twins: false, keeps_features: true)
     steps.append(compare(problem, seed % (1 << feature_count), 12, Options { patience: 2 }))
@@ -317,7 +314,7 @@ test "it agrees with the model on moves that both add and remove a feature" {
 }
 
 test "it agrees with the model on solutions that have the same features" {
-  var steps = List<Step<Change, Int>>()
+  var steps = List<Step<Flip, Int>>()
   for seed in 0..100 {
     problem = landscape(seed, reaches_twins: true, keeps_features: false)
     steps.append(compare(problem, 0, 40, Options { max_runners_up: 40 }))
@@ -326,11 +323,11 @@ test "it agrees with the model on solutions that have the same features" {
   // It only goes to a twin at the same cost if it has no other move.
   var cornered = landscape(0, reaches_twins: true, keeps_features: false)
   cornered.costs[1 << feature_count] = cornered.costs[0]
-  cornered.changes[0] = [Change { flips: 1 << feature_count, keeps: 0 }]
+  cornered.flips[0] = [Flip { mask: 1 << feature_count, keeps: 0 }]
   steps.append(compare(cornered, 0, 40, Options { max_runners_up: 40 }))
 
   // A twin at another cost is a new state, and one at the same cost repeats the step before.
-  to_twins = steps.filter(step => step.move.flips == 1 << feature_count)
+  to_twins = steps.filter(step => step.move.mask == 1 << feature_count)
   expect to_twins.any(step => step.repeats is none)
   expect to_twins.any(step => step.repeats == step.number - 1)
 }
@@ -353,7 +350,7 @@ test "it agrees with the model for thousands of steps" {
   var problem = landscape(1, reaches_twins: true, keeps_features: true)
 
   // No dead ends.
-  for edit changes in problem.changes { changes.push(Change { flips: 1, keeps: 0 }) }
+  for edit flips in problem.flips { flips.push(Flip { mask: 1, keeps: 0 }) }
   expect compare(problem, 0, 3000, Options {}).size == 3000
 }
 
@@ -367,9 +364,9 @@ test "offering moves that change nothing doesn't change the search" (
   var rng = random.new(seed)
   var plain = landscape(seed, reaches_twins: true, keeps_features: true), padded = copy plain
   for bits in 0..1 << bit_count {
-    plain.changes[bits].retain(change => padded.state(bits ^ change.flips) != padded.state(bits))
-    idle = Change { flips: 0, keeps: bits & rng.below(1 << feature_count) }
-    padded.changes[bits].insert(rng.below(padded.changes[bits].size + 1), idle)
+    plain.flips[bits].retain(flip => padded.state(bits ^ flip.mask) != padded.state(bits))
+    idle = Flip { mask: 0, keeps: bits & rng.below(1 << feature_count) }
+    padded.flips[bits].insert(rng.below(padded.flips[bits].size + 1), idle)
   }
 
   options = Options { tenure, patience }
@@ -395,9 +392,7 @@ test "a paused search lists what a shorter one would, and no option or question 
   for _ in 0..30 {
     runners_up = improve(problem, start, search.steps, options).runners_up
     expect search.runners_up() == runners_up
-    expect search.alternatives()
-        .map(other => Found { solution: other.solution, cost: other.cost, step: other.step })
-      == runners_up
+    expect as_found(search.alternatives()) == runners_up
     expect search.step() == plain.step() and search.best() == plain.best()
   }
 }

@@ -2,6 +2,7 @@
 
 import random
 import tabu { Error, Found, Moves, Options, Problem, Search, improve }
+import ./helpers { Few }
 import ./problems { Counter }
 
 data Job { hours: Int, is_anns: Bool = false }
@@ -103,8 +104,6 @@ test "runners-up are taken on trust if costs aren't checked" {
 
 expect "{Error.wrong_runner_up(2, 30, 31)}"
   == "the runner-up from step 2 should cost 30, but costs 31 when its moves are applied again"
-
-type Few = Int where 0 <= it <= 6
 
 fn expect_listed_costs(listed: [Found<List<Job>>]) { expect listed.all(has_its_cost) }
 

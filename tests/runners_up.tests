@@ -1,6 +1,7 @@
 // Which solutions are listed as runners-up, on problems that offer one move at a time.
 
 import tabu { Alternative, Options, Search, improve }
+import ./helpers { as_found }
 import ./problems { Chain, Change, walk }
 
 fn downhill() -> Chain<Char> {
@@ -17,12 +18,7 @@ fn alternatives(problem: Chain<Char>, options: Options) -> List<Alternative<Int,
   expect bare == tabu.Outcome { ..outcome, trace: [] }
   expect search.runners_up() == outcome.runners_up
   expect outcome.runners_up.all(found => found.solution == found.step)
-  expect outcome.runners_up == others.map(other => tabu.Found {
-    solution: other.solution,
-    cost: other.cost,
-    step: other.step,
-  })
-
+  expect outcome.runners_up == as_found(others)
   expect outcome.alternatives == if options.least_difference > 0 { others } else { [] }
   others
 }

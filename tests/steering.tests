@@ -2,6 +2,7 @@
 
 import random
 import tabu { Options, improve }
+import ./helpers { Few }
 import ./problems { Link, Network, Switches }
 
 test "removing what has always been there ties with adding what never has, and cost settles it" {
@@ -24,8 +25,6 @@ test "steering finds that it's best to switch two things off, among 100 that cos
   both = improve(Switches { ..switches, lists_off: true }, start, 2000, Options { target: 0 })
   expect outcome.trace.map(step => step.move) == both.trace.map(step => step.move)
 }
-
-type Few = Int where 0 <= it <= 8
 
 // This needs no model, so it would still notice if the model shared a mistake.
 test "the search is the same whether or not being off is a feature too" (
