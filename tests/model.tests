@@ -1,67 +1,10 @@
 // Compares whole searches with a slow one that's written from the rules. It keeps every ban and
 // every solution in a list, and shares no code with the package.
 
-import random
-import tabu { Found, Moves, Options, Outcome, Problem, Reason, Search, Step, improve }
+import tabu { Found, Options, Outcome, Reason, Step, improve }
 import ./helpers { Few, as_found }
-
-const feature_count = 6
-const bit_count = feature_count + 1
-
-// A solution's bits index its cost. All but the top one are its features, so each solution has a
-// twin with the same features, which may or may not cost the same.
-data Landscape { costs: List<Int>, flips: List<List<Flip>>, skips_losers: Bool }
-
-// A move flips the bits of its mask. It also both adds and removes the features that it keeps.
-data Flip { mask: Int, keeps: Int }
-
-fn Flip.adds(self, bits: Int) -> List<Int> { features_of((@mask & ~bits) | @keeps) }
-
-fn Flip.removes(self, bits: Int) -> List<Int> { features_of((@mask & bits) | @keeps) }
-
-fn features_of(bits: Int) -> List<Int> {
-  List.filled_by(feature_count, at => at).filter(at => (bits >> at) & 1 == 1)
-}
-
-fn difference(bits: Int, other: Int) -> Int { features_of(bits ^ other).size }
-
-fn Landscape.state(self, bits: Int) -> (Int, Int) { (bits % (1 << feature_count), @costs[bits]) }
-
-Landscape is Problem {
-  Solution = Int
-  Move = Flip
-  Feature = Int
-
-  fn cost(self, bits: Int) -> Int { @costs[bits] }
-
-  fn offer_moves(self, bits: Int, edit moves: Moves<Flip, Int>) {
-    for flip in @flips[bits] {
-      delta = @costs[bits ^ flip.mask] - @costs[bits]
-      if @skips_losers and not moves.could_win(delta) { continue }
-      moves.offer(flip, delta, flip.adds(bits), flip.removes(bits))
-    }
-  }
-
-  fn apply(self, edit bits: Int, flip: Flip) { bits ^= flip.mask }
-}
-
-// Each solution has its own few moves, which flip up to three bits. Now and then it has none.
-fn landscape(seed: Int, reaches_twins: Bool, keeps_features: Bool) -> Landscape {
-  var rng = random.new(seed)
-  spread = 1 + rng.below(40)  // A small one makes many ties.
-  costs = List.filled_by(1 << bit_count, _ => rng.between(-spread, spread))
-  flippable = if reaches_twins { bit_count } else { feature_count }
-  flips = List.filled_by(1 << bit_count, bits => {
-    count = if rng.chance(0.005) { 0 } else { 1 + rng.below(7) }
-    List.filled_by(count, _ => {
-      var mask = 0
-      for _ in 0..=rng.below(3) { mask ^= 1 << rng.below(flippable) }
-      chosen = if keeps_features and rng.chance(0.4) { rng.below(1 << feature_count) } else { 0 }
-      Flip { mask, keeps: chosen & bits & ~mask }
-    })
-  })
-
-  Landscape { costs, flips, skips_losers: rng.chance(0.5) }
+import ./landscapes {
+  Flip, Landscape, Margin, Start, Steps, difference, feature_count, features_of, landscape,
 }
 
 data Ban { feature: Int, is_on_adding: Bool, end: Int }
@@ -248,10 +191,6 @@ fn compare(
   outcome.trace
 }
 
-type Start = Int where 0 <= it < 1 << feature_count
-type Steps = Int where 0 <= it <= 60
-type Margin = Int where -2 <= it <= 40
-
 test "it agrees with the model" (
   seed: Int,
   reaches_twins: Bool,
@@ -352,85 +291,4 @@ test "it agrees with the model for thousands of steps" {
   // No dead ends.
   for edit flips in problem.flips { flips.push(Flip { mask: 1, keeps: 0 }) }
   expect compare(problem, 0, 3000, Options {}).size == 3000
-}
-
-// This needs no model, so it would still notice if the model shared a mistake.
-test "offering moves that change nothing doesn't change the search" (
-  seed: Int,
-  start: Start,
-  tenure: Few,
-  patience: Few,
-) {
-  var rng = random.new(seed)
-  var plain = landscape(seed, reaches_twins: true, keeps_features: true), padded = copy plain
-  for bits in 0..1 << bit_count {
-    plain.flips[bits].retain(flip => padded.state(bits ^ flip.mask) != padded.state(bits))
-    idle = Flip { mask: 0, keeps: bits & rng.below(1 << feature_count) }
-    padded.flips[bits].insert(rng.below(padded.flips[bits].size + 1), idle)
-  }
-
-  options = Options { tenure, patience }
-  outcome = improve(plain, start, 60, options)
-  expect improve(padded, start, outcome.steps, options).trace == outcome.trace
-}
-
-test "a paused search lists what a shorter one would, and no option or question changes a step" (
-  seed: Int,
-  start: Start,
-  least_difference: Few,
-  margin: Margin?,
-  lists_start: Bool,
-) {
-  problem = landscape(seed, reaches_twins: true, keeps_features: true)
-  options = Options {
-    least_difference: least_difference % 4,
-    margin: margin.map(extra => Int(extra)),
-    lists_start,
-  }
-
-  var search = Search.new(problem, start, options), plain = Search.new(problem, start)
-  for _ in 0..30 {
-    runners_up = improve(problem, start, search.steps, options).runners_up
-    expect search.runners_up() == runners_up
-    expect as_found(search.alternatives()) == runners_up
-    expect search.step() == plain.step() and search.best() == plain.best()
-  }
-}
-
-// This needs no model either.
-test "listing the start adds at most the start, at the end, and changes nothing else" (
-  seed: Int,
-  start: Start,
-  max_steps: Steps,
-  max_runners_up: Few,
-  least_difference: Few,
-  margin: Margin?,
-) {
-  problem = landscape(seed, reaches_twins: true, keeps_features: true)
-  options = Options {
-    max_runners_up,
-    least_difference: least_difference % 4,
-    margin: margin.map(extra => Int(extra)),
-  }
-
-  without = improve(problem, start, max_steps, options)
-  outcome = improve(problem, start, max_steps, Options { ..options, lists_start: true })
-  count = without.runners_up.size
-  expect without == Outcome {
-    ..outcome,
-    runners_up: outcome.runners_up.first_items(count),
-    alternatives: outcome.alternatives.first_items(count),
-  }
-
-  first = Found<Int> { solution: start, cost: problem.costs[start], step: 0 }
-  expect outcome.runners_up[count..].all(extra => extra == first)
-
-  all = [outcome.best].list() + outcome.runners_up
-  expect all.has(first) or options.least_difference > 0
-  for at, found in all {
-    for above in all[..at] {
-      expect (above.cost, above.step) < (found.cost, found.step)
-      expect difference(above.solution, found.solution) >= options.least_difference
-    }
-  }
 }

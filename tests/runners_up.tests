@@ -1,8 +1,8 @@
-// Which solutions are listed as runners-up, on problems that offer one move at a time.
+// Which solutions are listed as runners-up, mostly on problems that offer one move at a time.
 
 import tabu { Alternative, Options, Search, improve }
 import ./helpers { as_found }
-import ./problems { Chain, Change, walk }
+import ./problems { Chain, Change, Hills, walk }
 
 fn downhill() -> Chain<Char> {
   walk([("", 50), ("a", 40), ("ab", 30), ("abc", 20), ("abcd", 10)])
@@ -35,6 +35,16 @@ fn described(others: [Alternative<Int, Char>]) -> List<Text> {
     lacks = other.lacks.sorted().map(feature => " -{feature}")
     "{other.step}{(has + lacks).join("")}"
   })
+}
+
+test "the runners-up are the next cheapest, and one that's visited again is listed once" {
+  hills = Hills { heights: [3, 5, 6, 3, 1, 4] }
+  max_runners_up = each(0, 3, 10)
+  places = [0, 3, 5, 1, 2].first_items(max_runners_up)
+  outcome = improve(hills, 0, 40, Options { max_runners_up })
+  expect outcome.best.solution == 4
+  expect outcome.runners_up.map(found => found.solution) == places
+  expect outcome.runners_up.all(found => found.step == found.solution)
 }
 
 test "a margin leaves out what costs more than the best plus the margin" {
