@@ -1,7 +1,7 @@
 // Problems whose deltas are wrong, or overflow the cost.
 
-import tabu { Error, Options, Search, improve }
-import ./problems { Counter }
+import tabu { Error, Found, Options, Search, improve }
+import ./problems { Counter, walk }
 
 test "a cost that overflows is refused, and changes nothing" {
   (start, change) = each((Int.max_value() - 1, 1), (Int.min_value() + 1, -1))
@@ -23,6 +23,18 @@ test "a wrong delta is refused, and changes nothing" {
   expect search.run(5) fails :wrong_delta(1, 8, 11)
   expect (search.current, search.cost, search.best().cost, search.steps) == (10, 10, 10, 0)
   expect search.trace.is_empty()
+}
+
+test "a step that promises a new best and fails leaves the best as it was, each time" {
+  var problem = walk([("", 5), ("a", 3), ("ab", 2)])
+  problem.changes[1].surcharge = 7
+  var search = Search.new(problem, 0, Options { least_difference: each(0, 1) })
+  _ = search.step()
+  for _ in 0..2 {
+    expect search.step() fails :wrong_delta(2, 2, 9)
+    expect search.best() == Found { solution: 1, cost: 3, step: 1 }
+    expect search.runners_up() == [Found { solution: 0, cost: 5, step: 0 }]
+  }
 }
 
 test "deltas are taken on trust if costs aren't checked" {

@@ -51,3 +51,15 @@ test "a move without features is forbidden once it leads to a state that's been 
     == [(6, :allowed), (7, :allowed), (5, :all_forbidden), (8, :all_forbidden), (0, :allowed)]
   expect outcome.best.step == 5 and outcome.ending == :no_moves
 }
+
+test "a move that both adds and removes a feature bans removing it" {
+  links: List<Link> = [
+    Link { from: 0, to: 1, adds: ['k'], removes: ['k'] },
+    Link { from: 1, to: 2, removes: ['k'] },
+    Link { from: 1, to: 3, adds: ['y'] },
+  ]
+
+  network = Network { costs: [5, 6, 7, 9], links }
+  expect improve(network, 0, 2).trace[1].cost == 9
+  expect improve(network, 0, 2, Options { tenure: 0 }).trace[1].cost == 7
+}

@@ -69,6 +69,18 @@ test "a margin is exact at the ends of an Int's range" {
   expect listed(downhill(), options) == [3, 2, 1, 0]
 }
 
+test "the margin follows the best of a paused search" {
+  problem = walk([("", 50), ("a", 40), ("ab", 38), ("abc", 20), ("abcd", 25), ("abcde", 19)])
+  options = Options { margin: 5, checks_costs: each(true, false), least_difference: each(0, 1) }
+  var search = Search.new(problem, 0, options)
+  pauses: List<(Int, List<Int>)> = [(1, []), (2, [1]), (3, []), (3, [4]), (5, [3])]
+  for (best, runners_up) in pauses {
+    _ = search.step()
+    expect search.best().step == best
+    expect search.runners_up().map(found => Int(found.step)) == runners_up
+  }
+}
+
 test "the runners-up are at least the least difference apart" {
   expect described(alternatives(downhill(), Options { least_difference: 2 }))
     == ["2 -c -d", "0 -a -b -c -d"]
@@ -109,6 +121,17 @@ test "each copy of a feature counts, and cost doesn't" {
   expect described(alternatives(copies, Options { least_difference: each(1, 3) })) == ["1 +a +a -x"]
   expect listed(copies, Options {}) == [1, 2]
   expect listed(copies, Options { least_difference: 4 }) == []
+}
+
+test "features are listed in the order that the search met them" {
+  changes: List<Change<Char>> = [
+    Change { cost: 5, adds: ['c', 'a'] },
+    Change { cost: 1, adds: ['b', 'c'] },
+  ]
+  expect alternatives(Chain { start_cost: 9, changes }, Options { least_difference: 1 }) == [
+    Alternative { solution: 1, cost: 5, step: 1, has: [], lacks: ['c', 'b'] },
+    Alternative { solution: 0, cost: 9, step: 0, has: [], lacks: ['c', 'c', 'a', 'b'] },
+  ]
 }
 
 test "a step that fails changes no runner-up" {
@@ -154,6 +177,15 @@ test "a start that's the best isn't a runner-up too" {
   expect improve(tied, 0, 99, options).best.step == 0
   expect listed(tied, options) == [2, 1]
   expect listed(tied, Options { ..options, max_runners_up: 1 }) == [2]
+}
+
+test "a start that stays the best isn't listed, however the search ends" {
+  uphill = walk([("", 5), ("a", 6), ("ab", 7)])
+  (max_steps, steps) = each((0, 0), (2, 2), (3, 2))
+  outcome = improve(uphill, 0, max_steps, with_start)
+  expect outcome.ending == if max_steps == 3 { :no_moves } else { :out_of_steps }
+  expect outcome.steps == steps and outcome.best.step == 0
+  expect outcome.runners_up.map(found => Int(found.step)) == if steps == 0 { [] } else { [1, 2] }
 }
 
 test "a start that's a runner-up already keeps its place" {

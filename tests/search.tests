@@ -1,7 +1,7 @@
 // Running, pausing and stopping a search, and what it reports.
 
 import tabu { Options, Search, improve }
-import ./problems { Counter, Hills, Link, Network, Switches }
+import ./problems { Counter, Hills, Link, Network, Switches, walk }
 
 test "the start stays the best until something is cheaper" {
   var search = Search.new(Hills { heights: [2, 7, 2, 8] }, 0)
@@ -21,6 +21,16 @@ test "it stops at the target, even on its last step or before its first" {
   (target, max_steps, steps) = each((7, 9, 3), (7, 3, 3), (10, 9, 0), (11, 0, 0))
   outcome = improve(Counter { change: -1, delta: -1 }, 10, max_steps, Options { target })
   expect outcome.ending == :reached_target and outcome.steps == steps
+}
+
+test "a run stays at the target, but single steps go past it" {
+  problem = walk([("", 10), ("a", 7), ("ab", 9), ("abc", 3)])
+  var search = Search.new(problem, 0, Options { target: 7 })
+  expect search.run(9) == :reached_target and search.steps == 1
+  expect search.run(9) == :reached_target and search.steps == 1
+  expect search.step()?.cost == 9
+  expect search.step()?.cost == 3
+  expect search.best().step == 3
 }
 
 test "a search that's paused takes the same steps" {

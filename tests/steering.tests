@@ -95,3 +95,22 @@ test "the search is the same whether or not being off is a feature too" (
   both = improve(Switches { ..switches, lists_off: true }, start, 80, options).trace
   expect steps.map(step => (step.move, step.reason)) == both.map(step => (step.move, step.reason))
 }
+
+test "while steering, a move without features comes last, unless it's a new best" {
+  (without_features, cost) = each((6, 9), (4, 4))
+  links: List<Link> = [Link { from: 0, to: 1 }, Link { from: 0, to: 2, adds: ['x'] }]
+  network = Network { costs: [5, without_features, 9], links }
+  first = improve(network, 0, 1, Options { patience: 0 }).trace[0]
+  expect (first.cost, first.reason, first.is_steering) == (cost, :allowed, true)
+}
+
+test "while steering, an allowed move without features still comes before a forbidden one" {
+  links: List<Link> = [
+    Link { from: 0, to: 1, adds: ['x'] },
+    Link { from: 1, to: 2, removes: ['x'] },
+    Link { from: 1, to: 3 },
+  ]
+
+  last = improve(Network { costs: [5, 7, 6, 9], links }, 0, 2, Options { patience: 0 }).trace[1]
+  expect (last.move, last.cost, last.reason, last.is_steering) == (3, 9, :allowed, true)
+}
