@@ -1,4 +1,5 @@
-// The search's short-term memory: which changes are forbidden, and until when.
+// The search's short-term memory: which changes are banned, and until when. Breaking a ban is one
+// of the things that make a move forbidden, and moves.stet has them all.
 
 // A ban's end is the first step on which the change is allowed again. It's stored as a step's
 // number and not as a countdown, so nothing that happens later can move it.
@@ -20,20 +21,20 @@ internal fn Bans.may_add_from(self, feature: Feature) -> Int { @on_adding.get(fe
 internal fn Bans.may_remove_from(self, feature: Feature) -> Int { @on_removing.get(feature) else 0 }
 
 // Whether a move that makes these changes on this step would break a ban.
-internal spec fn Bans.forbids(self, adds: [Feature], removes: [Feature], step: Int) -> Bool {
+internal spec fn Bans.covers(self, adds: [Feature], removes: [Feature], step: Int) -> Bool {
   (any feature in adds { step < @may_add_from(feature) })
     or (any feature in removes { step < @may_remove_from(feature) })
 }
 
-internal fn Bans.is_forbidden(self, adds: [Feature], removes: [Feature], step: Int) -> Bool {
-  claim result == @forbids(adds, removes, step)
+internal fn Bans.is_banned(self, adds: [Feature], removes: [Feature], step: Int) -> Bool {
+  claim result == @covers(adds, removes, step)
 
   adds.any(feature => step < @may_add_from(feature))
     or removes.any(feature => step < @may_remove_from(feature))
 }
 
-// Forbids undoing any of these changes before the step `end`.
-internal fn Bans.forbid_undoing(edit self, added: [Feature], removed: [Feature], end: Int) {
+// Bans undoing any of these changes before the step `end`.
+internal fn Bans.ban_undoing(edit self, added: [Feature], removed: [Feature], end: Int) {
   claim @extends(old self, added, removed, end)
 
   ban_each(edit @on_removing, added, end)

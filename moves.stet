@@ -2,7 +2,7 @@
 // large neighborhood takes no memory.
 
 import ./bans { Bans }
-import ./states { States, changes_nothing, is_idle }
+import ./states { States, stays }
 import ./usage { Usage }
 
 // A move, what it adds to the cost, and the features that it changes.
@@ -15,7 +15,8 @@ pub data Offer<Move: Copy + Owned, Feature: Key + Copy + Owned> {
 
 // Why a move could be taken.
 pub type Reason =
-  // It changed something, and no ban applied to it. If it lists no features, it led to a new state.
+  // It wasn't forbidden: it changed something, and broke no ban. If it lists no features, it led to
+  // a new state.
   | allowed
   // It was forbidden, but it beat the best cost so far.
   | beats_best
@@ -33,14 +34,77 @@ internal data Situation<Feature: Key + Copy + Owned> {
   is_steering: Bool,
 } where best_cost <= cost
 
+// Why a move is forbidden.
+type Objection =
+  | breaks_ban
+  // Such a move is cheaper than any way out of a dead end, and bans can't hold it off.
+  | changes_nothing
+  // It lists no features, so no ban can apply, and it leads to a state that's been visited. If it
+  // were allowed, it would win over a forbidden way out each time around a circle.
+  | leads_back
+
+// Returns none if the move is allowed.
+fn Situation.why_forbidden(self, delta: Int, adds: [Feature], removes: [Feature]) -> Objection? {
+  claim (result is not none) == @forbids(delta, adds, removes)
+  claim (result == :changes_nothing) == changes_nothing(delta, adds, removes)
+
+  if delta == 0 and keeps_features(adds, removes) {
+    :changes_nothing
+  } else if adds.is_empty() and removes.is_empty() {
+    if @last_visit_after(delta, adds, removes) is none { none } else { :leads_back }
+  } else if @bans.is_banned(adds, removes, @step) {
+    :breaks_ban
+  } else {
+    none
+  }
+}
+
+fn keeps_features<Feature: Key + Copy + Owned>(adds: [Feature], removes: [Feature]) -> Bool {
+  claim result == is_permutation(adds, removes)
+
+  adds.all(feature => stays(feature, adds, removes))
+    and removes.all(feature => stays(feature, adds, removes))
+}
+
+fn Situation.last_visit_after(self, delta: Int, adds: [Feature], removes: [Feature]) -> Size? {
+  @states.last_visit_after(adds, removes, try @cost.checked_add(delta))
+}
+
+// Whether a move is forbidden, for the claims.
+internal spec fn Situation.forbids(self, delta: Int, adds: [Feature], removes: [Feature]) -> Bool {
+  @bans.covers(adds, removes, @step)
+    or changes_nothing(delta, adds, removes)
+    or @leads_back(delta, adds, removes)
+}
+
+// Whether a move leaves both the cost and the features as they were.
+internal spec fn changes_nothing<Feature: Key + Copy + Owned>(
+  delta: Int,
+  adds: [Feature],
+  removes: [Feature],
+) -> Bool {
+  delta == 0 and is_permutation(adds, removes)
+}
+
+// Whether this is a move without features, to a state that's been visited.
+internal spec fn Situation.leads_back(
+  self,
+  delta: Int,
+  adds: [Feature],
+  removes: [Feature],
+) -> Bool {
+  adds.is_empty() and removes.is_empty() and @states.has_visited(@cost + delta)
+}
+
 const never_visited = -1
 const never_left = Int.max_value()
 
 // Ranks are compared field by field, and the lowest wins.
 data Rank {
-  is_unavailable: Bool = false,
-  // For a move that's unavailable, the step that was last in the state that it leads to, if any
-  // was. Longer bans can't break a circle once every move is forbidden, but this does.
+  // A forbidden move that isn't a new best is only taken if every move is forbidden.
+  is_last_resort: Bool = false,
+  // For a last resort, the step that was last in the state that it leads to, if any was. Longer
+  // bans can't break a circle once every move is forbidden, but this does.
   last_visit: Int = never_visited,
   // While steering, the use of the rarest feature that the move adds, or if it adds none, of the
   // rarest lack that it makes. Ranking by it, in place of adding a penalty to the delta, needs no
@@ -56,51 +120,15 @@ fn Situation.is_new_best(self, delta: Int) -> Bool { i128(@cost) + delta < @best
 fn Situation.rank(self, delta: Int, adds: [Feature], removes: [Feature]) -> Rank {
   if @is_new_best(delta) { return Rank { delta } }
 
-  // A move that changes nothing is cheaper than any way out of a dead end, and bans can't hold it
-  // off. So it's always forbidden, and comes last.
-  if is_idle(delta, adds, removes) {
-    return Rank { is_unavailable: true, last_visit: never_left, delta }
+  objection = @why_forbidden(delta, adds, removes)
+  if objection == :changes_nothing {
+    return Rank { is_last_resort: true, last_visit: never_left, delta }
   }
 
   use = if @is_steering { @usage.rarest(adds, removes, @step) } else { 0 }
-  if not @is_tabu(delta, adds, removes) { return Rank { use, delta } }
+  if objection is none { return Rank { use, delta } }
   last_visit = @last_visit_after(delta, adds, removes) else never_visited
-  Rank { is_unavailable: true, last_visit, use, delta }
-}
-
-// No ban can apply to a move that lists no features, so it's judged by where it leads. If it were
-// always allowed, it would win over a forbidden way out each time around a circle.
-fn Situation.is_tabu(self, delta: Int, adds: [Feature], removes: [Feature]) -> Bool {
-  claim result == (@leads_back(delta, adds, removes) or @bans.forbids(adds, removes, @step))
-
-  if adds.is_empty() and removes.is_empty() {
-    @last_visit_after(delta, adds, removes) is not none
-  } else {
-    @bans.is_forbidden(adds, removes, @step)
-  }
-}
-
-fn Situation.last_visit_after(self, delta: Int, adds: [Feature], removes: [Feature]) -> Size? {
-  @states.last_visit_after(adds, removes, try @cost.checked_add(delta))
-}
-
-// Whether this is a move without features, to a state that's been visited.
-internal spec fn Situation.leads_back(
-  self,
-  delta: Int,
-  adds: [Feature],
-  removes: [Feature],
-) -> Bool {
-  adds.is_empty() and removes.is_empty() and @states.has_visited(@cost + delta)
-}
-
-internal spec fn Situation.forbids<Feature: Key + Copy + Owned, Move: Copy + Owned>(
-  self,
-  offer: Offer<Move, Feature>,
-) -> Bool {
-  changes_nothing(offer.delta, offer.adds, offer.removes)
-    or @leads_back(offer.delta, offer.adds, offer.removes)
-    or @bans.forbids(offer.adds, offer.removes, @step)
+  Rank { is_last_resort: true, last_visit, use, delta }
 }
 
 // What a problem offers its moves to.
@@ -153,7 +181,7 @@ pub inline fn Moves.offer(
 // its features. Most moves would, so a hot loop can skip them without working their features out.
 pub inline fn Moves.could_win(self, delta: Int) -> Bool {
   claim result
-    or (@leader is some(leader) and not leader.rank.is_unavailable and leader.rank.delta <= delta)
+    or (@leader is some(leader) and not leader.rank.is_last_resort and leader.rank.delta <= delta)
 
   @would_lead(Rank { delta })
 }
@@ -175,12 +203,14 @@ internal spec fn Choice.follows_rules(
   situation: Situation<Feature>,
 ) -> Bool {
   spec beats_best = situation.cost + @offer.delta < situation.best_cost
+  spec is_forbidden = situation.forbids(@offer.delta, @offer.adds, @offer.removes)
 
   (any offer in offers { identical(offer, @offer) })
     and match @reason {
-      :allowed => not situation.forbids(@offer)
-      :beats_best => situation.forbids(@offer) and beats_best
-      :all_forbidden => not beats_best and every offer in offers { situation.forbids(offer) }
+      :allowed => not is_forbidden
+      :beats_best => is_forbidden and beats_best
+      :all_forbidden => not beats_best
+        and every offer in offers { situation.forbids(offer.delta, offer.adds, offer.removes) }
     }
     // It only stands still if every move would.
     and (if changes_nothing(@offer.delta, @offer.adds, @offer.removes) {
@@ -192,7 +222,7 @@ internal spec fn Choice.follows_rules(
     })
     // Nor is a move that's allowed, except for one with a rarer feature while steering.
     and every offer in offers {
-      if not situation.forbids(offer) {
+      if not situation.forbids(offer.delta, offer.adds, offer.removes) {
         if situation.is_steering and not beats_best {
           (situation.usage.rarest(@offer.adds, @offer.removes, situation.step), @offer.delta)
             <= (situation.usage.rarest(offer.adds, offer.removes, situation.step), offer.delta)
@@ -209,9 +239,10 @@ internal fn Moves.choice(self) -> Choice<Move, Feature>? {
   claim if result is some(choice) { choice.follows_rules(@offered, @situation) }
 
   Leader { offer, rank } = try @leader
-  reason: Reason = if rank.is_unavailable {
+  reason: Reason = if rank.is_last_resort {
     :all_forbidden
-  } else if @situation.is_tabu(offer.delta, offer.adds, offer.removes) {
+  } else if @situation.is_new_best(offer.delta)
+      and @situation.why_forbidden(offer.delta, offer.adds, offer.removes) is not none {
     :beats_best
   } else {
     :allowed

@@ -3,8 +3,8 @@
 // position.
 fn choose(offers: [(Int, Int)], is_steering: Bool = false) -> (Int, Reason)? {
   var bans = Bans<Int>.new()
-  bans.forbid_undoing(added: [], removed: [1], end: 9)
-  bans.forbid_undoing(added: [], removed: [2], end: 6)
+  bans.ban_undoing(added: [], removed: [1], end: 9)
+  bans.ban_undoing(added: [], removed: [2], end: 6)
 
   // Only features 3 and 4 have been used, for one step and two.
   var usage = Usage<Int>.new()
@@ -60,7 +60,7 @@ test "steering breaks no ban, and passes up no new best" {
 
 test "a move can't win once an allowed one is as cheap" {
   var bans = Bans<Int>.new()
-  bans.forbid_undoing(added: [], removed: [1], end: 9)
+  bans.ban_undoing(added: [], removed: [1], end: 9)
   states = States<Int>.new(10)
   usage = Usage<Int>.new()
   situation = Situation { step: 3, cost: 10, best_cost: 5, bans, states, usage, is_steering: false }

@@ -10,11 +10,11 @@ type Fingerprint = u64 where it < prime
 
 // Two solutions are the same state if they have the same features and the same cost.
 //
-// The features are known by a fingerprint: each has a random 64-bit number, which is added when
-// the feature is and subtracted when it's removed. The start's fingerprint is 0, so nobody has to
-// list its features.
+// The features are known by the solution's fingerprint. Each feature has a random one of its own,
+// which is added when the feature is and subtracted when it's removed. The start's fingerprint is
+// 0, so nobody has to list its features.
 internal type States<Feature: Key + Copy + Owned> {
-  numbers: Map<Feature, Fingerprint>,
+  feature_fingerprints: Map<Feature, Fingerprint>,
   // Its seed is fixed, so that the same input gives the same search. Don't scramble a counter in
   // its place: with SplitMix64, the 134th number is twice the 67th, and there are many such pairs.
   rng: random.Rng,
@@ -24,7 +24,7 @@ internal type States<Feature: Key + Copy + Owned> {
 
 internal fn States.new(start_cost: Int) -> States<Feature> {
   States {
-    numbers: Map(),
+    feature_fingerprints: Map(),
     rng: random.new(0),
     fingerprint: 0,
     last_visits: Map.of_pairs([((0, start_cost), 0)]),
@@ -49,8 +49,8 @@ internal fn States.visit(
 
   claim every state, _ in @last_visits { state.1 == cost or (old @last_visits).has(state) }
 
-  for feature in added { @fingerprint = plus(@fingerprint, @number_of(feature)) }
-  for feature in removed { @fingerprint = minus(@fingerprint, @number_of(feature)) }
+  for feature in added { @fingerprint = plus(@fingerprint, @fingerprint_of(feature)) }
+  for feature in removed { @fingerprint = minus(@fingerprint, @fingerprint_of(feature)) }
   @last_visits.put((@fingerprint, cost), step)
 }
 
@@ -60,13 +60,13 @@ internal fn States.last_visit_after(self, adds: [Feature], removes: [Feature], c
 
   var fingerprint = @fingerprint
   for feature in adds {
-    fingerprint = plus(fingerprint, try @number_in_move(feature, adds, removes))
+    fingerprint = plus(fingerprint, try @fingerprint_in_move(feature, adds, removes))
   }
 
   for feature in removes {
     invariant if adds.is_empty() and removes.is_empty() { fingerprint == @fingerprint }
 
-    fingerprint = minus(fingerprint, try @number_in_move(feature, adds, removes))
+    fingerprint = minus(fingerprint, try @fingerprint_in_move(feature, adds, removes))
   }
 
   @last_visits.get((fingerprint, cost))
@@ -77,40 +77,20 @@ internal spec fn States.has_visited(self, cost: Int) -> Bool {
   Int.min_value() <= cost <= Int.max_value() and @last_visits.has((@fingerprint, cost))
 }
 
-// A feature that has no number has never changed, so changing it leads somewhere new, and this
+// A feature that has no fingerprint has never changed, so changing it leads somewhere new, and this
 // returns none. But a move that removes it as often as it adds it doesn't change it.
-fn States.number_in_move(
+fn States.fingerprint_in_move(
   self,
   feature: Feature,
   adds: [Feature],
   removes: [Feature],
 ) -> Fingerprint? {
-  if @numbers.get(feature) is some(number) { return number }
+  if @feature_fingerprints.get(feature) is some(known) { return known }
   if stays(feature, adds, removes) { 0 } else { none }
 }
 
-// Whether a move leaves both the cost and the features as they were.
-internal spec fn changes_nothing<Feature: Key + Copy + Owned>(
-  delta: Int,
-  adds: [Feature],
-  removes: [Feature],
-) -> Bool {
-  delta == 0 and is_permutation(adds, removes)
-}
-
-internal fn is_idle<Feature: Key + Copy + Owned>(
-  delta: Int,
-  adds: [Feature],
-  removes: [Feature],
-) -> Bool {
-  claim result == changes_nothing(delta, adds, removes)
-
-  delta == 0
-    and adds.all(feature => stays(feature, adds, removes))
-    and removes.all(feature => stays(feature, adds, removes))
-}
-
-fn stays<Feature: Key + Copy + Owned>(
+// Whether a move removes this feature as often as it adds it.
+internal fn stays<Feature: Key + Copy + Owned>(
   feature: Feature,
   adds: [Feature],
   removes: [Feature],
@@ -118,8 +98,8 @@ fn stays<Feature: Key + Copy + Owned>(
   adds.count(other => other == feature) == removes.count(other => other == feature)
 }
 
-fn States.number_of(edit self, feature: Feature) -> Fingerprint {
-  @numbers.get_or_insert_by(feature, () => @rng.next() % prime)
+fn States.fingerprint_of(edit self, feature: Feature) -> Fingerprint {
+  @feature_fingerprints.get_or_insert_by(feature, () => @rng.next() % prime)
 }
 
 fn plus(a: Fingerprint, b: Fingerprint) -> Fingerprint {

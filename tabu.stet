@@ -492,9 +492,10 @@ pub fn Search.step(edit self) -> Step<P.Move, P.Feature>? fails Error {
 
   // A forbidden move is taken only if it beats the best cost so far, or if every move is forbidden.
   claim if succeeds and result is some(step) {
-    if (old @bans).forbids(step.adds, step.removes, step.number) {
-      (old @history).is_new_best(step.cost)
-        or every offer in @offered { (old self).situation().forbids(offer) }
+    if (old @bans).covers(step.adds, step.removes, step.number) {
+      (old @history).is_new_best(step.cost) or every offer in @offered {
+        (old self).situation().forbids(offer.delta, offer.adds, offer.removes)
+      }
     }
   }
 
@@ -570,7 +571,7 @@ pub fn Search.step(edit self) -> Step<P.Move, P.Feature>? fails Error {
   if repeats is none { @pool.add(@current, cost, number) }
   @tenure.react(repeats is not none)
   bans_end = number + @tenure.length() + 1
-  @bans.forbid_undoing(offer.adds, offer.removes, bans_end)
+  @bans.ban_undoing(offer.adds, offer.removes, bans_end)
 
   @offered = offered
   step = Step {
