@@ -1,4 +1,5 @@
-// The search's long-term memory: for how many steps each feature has been part of the solution.
+// The search's long-term memory: for how many steps the solution has had each feature, and for how
+// many it has lacked it. Steering heads for whichever has been rarest.
 
 internal type Usage<Feature: Key + Copy + Owned> { features: Map<Feature, Use> = Map() }
 
@@ -41,6 +42,9 @@ internal fn Usage.steps_with(self, feature: Feature, removes: [Feature], step: S
 // many copies. If moves didn't add them all, one has been there since the start.
 fn Usage.steps_without(self, feature: Feature, copies: Int) -> Size {
   use = @features.get(feature) else return 0
+
+  // Every solution of the current stay has the feature. Before it came `since` solutions, counting
+  // the start, and `past_steps` of those had it too.
   if 0 < copies <= use.copies { use.since - use.past_steps } else { 0 }
 }
 
@@ -56,21 +60,7 @@ internal fn Usage.rarest(self, adds: [Feature], removes: [Feature], step: Size) 
   }
 
   if adds.is_empty() { return @rarest_lack(removes) }
-  var least = Int.max_value()
-  for at, feature in adds {
-    invariant if at == 0 {
-      least == Int.max_value()
-    } else {
-      any done in adds { least == @steps_with(done, removes, step) }
-    }
-
-    least = min(least, @steps_with(feature, removes, step))
-
-    // None can be rarer, and each feature that has never changed costs a pass over `removes`.
-    if least == 0 { break }
-  }
-
-  least
+  fewest_steps(adds, feature => @steps_with(feature, removes, step))
 }
 
 fn Usage.rarest_lack(self, removes: [Feature]) -> Int {
@@ -78,42 +68,63 @@ fn Usage.rarest_lack(self, removes: [Feature]) -> Int {
 
   // Most such moves remove one feature, and a Map for each would make steering three times as slow.
   if removes is [only] { return @steps_without(only, 1) }
-  var counts = Map<Feature, Int>()
-  for at, feature in removes {
-    invariant every other: Feature { (counts.get(other) else 0) == removes[..at].count_of(other) }
-    invariant counts.size <= @features.size
-    invariant every other, copies in counts { @features.has(other) and copies <= at }
 
-    // One that has never changed was never lacked.
-    if not @features.has(feature) { return 0 }
-    if edit counts.get(feature) is some(copies) {
-      copies += 1
-    } else {
-      // The Map has room. The claims on choosing a move need that, to know that ranking it returns.
-      proof pigeonhole(counts.keys() + [feature], other => other, @features.keys())
-      counts[feature] = 1
-    }
-  }
-
-  prove every feature in removes { counts.get(feature) == removes.count_of(feature) }
-  var least = Int.max_value()
-  for at, feature in removes {
-    invariant least >= 0
-      and every done in removes[..at] { least <= @steps_without(done, removes.count_of(done)) }
-    invariant if at == 0 {
-      least == Int.max_value()
-    } else {
-      any done in removes { least == @steps_without(done, removes.count_of(done)) }
-    }
-
-    least = min(least, @steps_without(feature, counts[feature]))
-  }
-
-  least
+  // A feature that has never changed was never lacked.
+  copies = @count_copies(removes) else return 0
+  fewest_steps(removes, feature => @steps_without(feature, copies[feature]))
 }
 
 spec fn Usage.is_rarest_lack(self, steps: Int, removes: [Feature]) -> Bool {
   if removes.is_empty() { return steps == Int.max_value() }
   (every feature in removes { steps <= @steps_without(feature, removes.count_of(feature)) })
     and any feature in removes { steps == @steps_without(feature, removes.count_of(feature)) }
+}
+
+// How many times each feature is listed, or none if one of them has never changed.
+fn Usage.count_copies(self, listed: [Feature]) -> Map<Feature, Int>? {
+  claim (result is none) == any feature in listed { not @features.has(feature) }
+  claim if result is some(copies) {
+    every feature: Feature { (copies.get(feature) else 0) == listed.count_of(feature) }
+  }
+
+  var copies = Map<Feature, Int>()
+  for at, feature in listed {
+    invariant every other: Feature { (copies.get(other) else 0) == listed[..at].count_of(other) }
+    invariant copies.size <= @features.size
+    invariant every other, count in copies { @features.has(other) and count <= at }
+
+    if not @features.has(feature) { return none }
+    if edit copies.get(feature) is some(count) {
+      count += 1
+    } else {
+      // The Map has room. The claims on choosing a move need that, to know that ranking it returns.
+      proof pigeonhole(copies.keys() + [feature], other => other, @features.keys())
+      copies[feature] = 1
+    }
+  }
+
+  copies
+}
+
+// The least that `steps_of` gives for any of these features, or the largest Int if there are none.
+fn fewest_steps<Feature: Key + Copy + Owned>(
+  features: [Feature],
+  steps_of: pure fn(Feature) -> Int,
+) -> Int {
+  var least = Int.max_value()
+  for at, feature in features {
+    invariant least >= 0 and every done in features[..at] { least <= steps_of(done) }
+    invariant if at == 0 {
+      least == Int.max_value()
+    } else {
+      any done in features { least == steps_of(done) }
+    }
+
+    least = min(least, steps_of(feature))
+
+    // None can be fewer, and `steps_of` may take a pass over the move's features.
+    if least == 0 { break }
+  }
+
+  least
 }
