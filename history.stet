@@ -9,7 +9,7 @@ part proofs/history
 import ./bans { Bans }
 import ./changes { Changes }
 import ./moves { Choice, Moves, Offer, Situation, changes_nothing }
-import ./pool { Found, is_among }
+import ./ranking { Found, is_among }
 import ./tabu { Options, Problem, Step }
 
 internal spec data History<P: Problem> { start: Found<P.Solution>, turns: List<Turn<P>> }

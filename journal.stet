@@ -7,7 +7,7 @@ part proofs/journal
 
 import ./changes { Changes }
 import ./history { History, Turn }
-import ./pool { Found, Pool, is_within }
+import ./ranking { Found, is_among, is_within }
 import ./tabu { Options, Problem, Step }
 
 // A runner-up, and how it differs from the best. A feature is listed once for each copy.
@@ -76,11 +76,12 @@ internal fn Journal.record(edit self, step: Step<P.Move, P.Feature>, turn: Proof
 internal fn Journal.alternatives(
   self,
   problem: P,
-  kept: Pool<P.Solution>,
+  best_cost: Int,
+  best_step: Size,
   options: Options,
+  best: ProofOnly<Found<P.Solution>>,
 ) -> List<Alternative<P.Solution, P.Feature>> {
-  spec best = kept.best
-
+  proved require best.cost == best_cost and best.step == best_step
   proved require @history.is_walk_in(problem, options.checks_costs) and @history.is_numbered()
   proved require @history.has_best(best) and options.least_difference > 0
   claim @history.has_runners_up(best, result.map(other => other.found()), options, @changes)
@@ -93,9 +94,9 @@ internal fn Journal.alternatives(
     other.has.size + other.lacks.size >= options.least_difference
   }
 
-  var chosen = @choose(Candidate { cost: kept.best_cost, step: kept.best_step }, options)
+  var chosen = @choose(Candidate { cost: best_cost, step: best_step }, options)
   spec ranked = chosen
-  if options.lists_start and @is_start_apart(kept.best_step, chosen, options.least_difference) {
+  if options.lists_start and @is_start_apart(best_step, chosen, options.least_difference) {
     chosen.push(@candidates[0])
   }
 
@@ -104,8 +105,8 @@ internal fn Journal.alternatives(
     solution: solutions[candidate.step],
     cost: candidate.cost,
     step: candidate.step,
-    has: @changes.only_in(candidate.step, kept.best_step),
-    lacks: @changes.only_in(kept.best_step, candidate.step),
+    has: @changes.only_in(candidate.step, best_step),
+    lacks: @changes.only_in(best_step, candidate.step),
   })
 
   prove every candidate in chosen {

@@ -4,6 +4,7 @@
 pub module
 
 import ./bans { Bans }
+import ./best { Best }
 import ./history { History, Menu, Turn }
 import ./journal { Journal }
 import ./moves as choosing { Choice, Offer, Situation }
@@ -11,9 +12,10 @@ import ./pool { Pool }
 import ./states { States }
 import ./tenure { Tenure }
 import ./usage { Usage }
+import ./ranking
 
 pub type Moves<Move: Copy + Owned, Feature: Key + Copy + Owned> = choosing.Moves<Move, Feature>
-pub type Found<Solution: Copy + Owned> = pool.Found<Solution>
+pub type Found<Solution: Copy + Owned> = ranking.Found<Solution>
 
 pub type Alternative<Solution: Copy + Owned, Feature: Key + Copy + Owned> =
   journal.Alternative<Solution, Feature>
@@ -146,7 +148,7 @@ pub fn improve<P: Problem>(
   claim if succeeds {
     any done: Search<P> {
       done.began_with(old problem, old start, options)
-        and identical(result.best, done.pool.best)
+        and identical(result.best, done.best())
         and done.has_runners_up(result.runners_up)
         and done.has_differences(result.alternatives)
         and identical(result.trace, done.trace)
@@ -192,7 +194,7 @@ pub fn improve<P: Problem>(
   }
 
   claim if succeeds {
-    pool.are_in_order(result.best, result.runners_up)
+    ranking.are_in_order(result.best, result.runners_up)
       and keeps_limits(result.best, result.runners_up, options)
   }
 
@@ -230,16 +232,16 @@ pub fn improve<P: Problem>(
   var search = Search.new(problem, start, options)
   ending = search.run(max_steps)
 
-  prove if ending == :reached_target { search.steps == search.pool.best.step } by {
-    history.stops_at_best(search.history, search.pool.best, options.target else 0)
+  prove if ending == :reached_target { search.steps == search.best().step } by {
+    history.stops_at_best(search.history, search.best(), options.target else 0)
   }
 
   // Without this step, the proof is slow to find.
   prove if options.checks_costs {
-    search.pool.best.cost == (old problem).cost(search.pool.best.solution)
+    search.best().cost == (old problem).cost(search.best().solution)
   } by {
     // The best's cost was checked when it was visited.
-    history.best_has_its_cost(search.history, old problem, options.checks_costs, search.pool.best)
+    history.best_has_its_cost(search.history, old problem, options.checks_costs, search.best())
   }
 
   (runners_up, alternatives) = search.shortlist()
@@ -262,8 +264,9 @@ pub type Search<P: Problem> {
   tenure: Tenure,
   states: States<P.Feature>,
   usage: Usage<P.Feature>,
+  best_so_far: Best<P.Solution>,
   pool: Pool<P.Solution>,
-  // With a least difference, the runners-up come from here, and the pool keeps just the best.
+  // With a least difference, the runners-up come from here, and the pool keeps none.
   journal: Journal<P>?,
   // The start, if it's to be listed and there's no journal to keep it, since the pool may drop it.
   start: Found<P.Solution>?,
@@ -290,17 +293,18 @@ pub type Search<P: Problem> {
 
   // The best solution was reached by the moves that were taken, and none that was is cheaper.
   claim @history.is_walk_in(@problem, @options.checks_costs)
-  claim @history.has_best(@pool.best) and @pool.has_best_with(@current)
-  claim @pool.best.step <= @steps
-  claim every step in @trace { @pool.best.cost <= step.cost }
-  claim if @pool.best.step > 0 and @options.keeps_trace {
-    @trace.get(@pool.best.step - 1)?.cost == @pool.best.cost
+  claim @history.has_best(@best_so_far.found(@current))
+  claim @best_so_far.step <= @steps
+  claim every step in @trace { @best_so_far.cost <= step.cost }
+  claim if @best_so_far.step > 0 and @options.keeps_trace {
+    @trace.get(@best_so_far.step - 1)?.cost == @best_so_far.cost
   }
   claim every state, _ in @states.last_visits {
-    @pool.best.cost <= state.1 and @history.has_had_cost(state.1)
+    @best_so_far.cost <= state.1 and @history.has_had_cost(state.1)
   }
 
   // The runners-up are chosen from every solution that wasn't taken for a repeat.
+  claim @pool.is_behind(@best_so_far.found(@current))
   claim identical(@pool.given, @history.first_visits())
   claim every found in @pool.given { found.step <= @steps }
   claim (@journal is none) == (@options.least_difference == 0)
@@ -333,8 +337,8 @@ pub fn Search.new(
   claim identical(result.history.start, result.here()) and identical(result.problem, old problem)
 
   cost = problem.cost(start)
-  best = Found { solution: start, cost, step: 0 }
-  spec story = History<P> { start: best, turns: [] }
+  first = Found { solution: start, cost, step: 0 }
+  spec story = History<P> { start: first, turns: [] }
   tenure = Tenure.new(options.tenure, options.max_extra_tenure, options.relax_after)
   states = States<P.Feature>.new(cost)
   usage = Usage<P.Feature>.new()
@@ -347,9 +351,10 @@ pub fn Search.new(
     tenure,
     states,
     usage,
-    pool: Pool.new(best, if has_journal { 0 } else { options.max_runners_up }, options.margin),
-    journal: if has_journal { Journal<P>.new(best) } else { none },
-    start: if options.lists_start and not has_journal { best } else { none },
+    best_so_far: Best.new(cost, 0),
+    pool: Pool.new(first, if has_journal { 0 } else { options.max_runners_up }, options.margin),
+    journal: if has_journal { Journal<P>.new(first) } else { none },
+    start: if options.lists_start and not has_journal { first } else { none },
     current: start,
     cost,
     steps: 0,
@@ -362,9 +367,9 @@ pub fn Search.new(
 
 // A copy of the cheapest solution so far, or the first of them if several tie.
 pub fn Search.best(self) -> Found<P.Solution> {
-  claim @history.has_best(result) and identical(result, @pool.best)
+  claim @history.has_best(result)
 
-  @pool.copy_best(@current)
+  @best_so_far.found(@current)
 }
 
 // A copy of the runners-up so far, cheapest first. With a least difference, finding each takes a
@@ -385,7 +390,13 @@ pub fn Search.alternatives(self) -> List<Alternative<P.Solution, P.Feature>> fai
   claim if succeeds and @options.least_difference > 0 { @has_differences(result) }
 
   if @journal is some(kept) {
-    remade = kept.alternatives(@problem, @pool, @options)
+    remade = kept.alternatives(
+      @problem,
+      @best_so_far.cost,
+      @best_so_far.step,
+      @options,
+      proof_only(@best()),
+    )
     proof history.visits_have_their_costs(@history, @problem, @options.checks_costs)
     if @options.checks_costs { check_costs(@problem, remade) }
     return remade
@@ -413,11 +424,11 @@ fn Search.shortlist(self) -> (List<Found<P.Solution>>, List<Alternative<P.Soluti
     fails Error {
   claim succeeds and @has_runners_up(result.0) and @has_differences(result.1)
   claim if succeeds {
-    pool.are_in_order(@pool.best, result.0) and keeps_limits(@pool.best, result.0, @options)
+    ranking.are_in_order(@best(), result.0) and keeps_limits(@best(), result.0, @options)
   }
 
   claim if succeeds {
-    every found in result.0 { pool.is_among(found, @history.first_visits()) }
+    every found in result.0 { ranking.is_among(found, @history.first_visits()) }
   }
 
   claim if succeeds and @options.least_difference > 0 {
@@ -435,7 +446,7 @@ fn Search.pooled(self) -> List<Found<P.Solution>> {
   claim @has_runners_up(result)
 
   var listed = @pool.runners_up
-  if @start is some(start) and @pool.best_step != 0 and listed.all(found => found.step != 0) {
+  if @start is some(start) and @best_so_far.step != 0 and listed.all(found => found.step != 0) {
     listed.push(start)
   }
 
@@ -445,14 +456,14 @@ fn Search.pooled(self) -> List<Found<P.Solution>> {
 // Takes up to `max_steps` more steps. It can be called again, and carries on as if it hadn't
 // stopped.
 pub fn Search.run(edit self, max_steps: Size) -> Ending fails Error {
-  claim @pool.best.cost <= old @pool.best.cost and @options == old @options
-  claim identical(@pool.best, old @pool.best) or @pool.best.step > old @steps
+  claim @best_so_far.cost <= old @best_so_far.cost and @options == old @options
+  claim identical(@best(), (old self).best()) or @best_so_far.step > old @steps
   claim @steps <= old @steps + max_steps
   claim if fails { @has_wrong_move() }
   claim if succeeds and result == :no_moves { @has_no_move() }
   claim if succeeds and result == :out_of_steps { @steps == old @steps + max_steps }
   claim if succeeds {
-    (result == :reached_target) == (@options.target is some(target) and @pool.best.cost <= target)
+    (result == :reached_target) == (@options.target is some(target) and @best_so_far.cost <= target)
   }
 
   // It takes no step once a solution has met the target.
@@ -469,14 +480,14 @@ pub fn Search.run(edit self, max_steps: Size) -> Ending fails Error {
 }
 
 fn Search.has_reached_target(self) -> Bool {
-  @options.target is some(target) and @pool.best_cost <= target
+  @options.target is some(target) and @best_so_far.cost <= target
 }
 
 // Takes one move and says why, or returns none if the problem offers no move.
 pub fn Search.step(edit self) -> Step<P.Move, P.Feature>? fails Error {
   claim if fails { identical(self, old self) and @has_wrong_move() }
   claim if succeeds and result is none { @has_no_move() }
-  claim identical(@pool.best, old @pool.best) or @pool.best.step == old @steps + 1
+  claim identical(@best(), (old self).best()) or @best_so_far.step == old @steps + 1
   claim if succeeds { (result is none) == @offered.is_empty() }
   claim if succeeds and result is none { identical(self, Search { ..old self, offered: @offered }) }
   claim if succeeds and result is some(step) {
@@ -518,7 +529,7 @@ pub fn Search.step(edit self) -> Step<P.Move, P.Feature>? fails Error {
   // It only steers once progress has stalled.
   claim if succeeds and result is some(step) {
     step.is_steering == (old self).situation().is_steering
-      and if step.is_steering { old @steps - old @pool.best.step >= @options.patience }
+      and if step.is_steering { old @steps - old @best_so_far.step >= @options.patience }
   }
 
   // It sets its own bans, and moves the end of no other.
@@ -551,15 +562,20 @@ pub fn Search.step(edit self) -> Step<P.Move, P.Feature>? fails Error {
   number = @steps + 1
   is_steering = @is_steering()
   cost = @cost.checked_add(offer.delta) else fail :cost_overflow(number)
+  var checked: P.Solution? = none
   if @options.checks_costs {
     var next = @current
     @problem.apply(edit next, offer.move)
     actual = @problem.cost(next)
     if actual != cost { fail :wrong_delta(number, cost, actual) }
-    @pool.leave(@current, cost)
+    checked = some(next)
+  }
+
+  wants_beaten = @pool.wants_beaten(@best_so_far.cost, cost)
+  beaten = @best_so_far.leave(@current, cost, number, wants_beaten)
+  if take checked is some(next) {
     @current = next
   } else {
-    @pool.leave(@current, cost)
     @problem.apply(edit @current, offer.move)
   }
 
@@ -568,7 +584,10 @@ pub fn Search.step(edit self) -> Step<P.Move, P.Feature>? fails Error {
 
   @usage.record(offer.adds, offer.removes, number)
   repeats = @states.visit(offer.adds, offer.removes, cost, number)
-  if repeats is none { @pool.add(@current, cost, number) }
+  if repeats is none {
+    @pool.add(@current, cost, number, @best_so_far, beaten, proof_only((old self).best()))
+  }
+
   @tenure.react(repeats is not none)
   bans_end = number + @tenure.length() + 1
   @bans.ban_undoing(offer.adds, offer.removes, bans_end)
@@ -595,7 +614,7 @@ pub fn Search.step(edit self) -> Step<P.Move, P.Feature>? fails Error {
   proof history.choice_is_permitted(@history, turn, choice)
   proof history.still_obeys_bans(@history, turn)
   proof history.still_a_walk(@history, turn, @problem, @options.checks_costs)
-  proof history.still_has_best(@history, turn, old @pool.best, @pool.best)
+  proof history.still_has_best(@history, turn, (old self).best(), @best_so_far.found(@current))
   proof history.sets_its_bans(@history, turn, old @bans, @bans)
   proof history.still_keeps_to(@history, turn, @options)
   @history = proof_only(@history.then(turn))
@@ -607,13 +626,13 @@ pub fn Search.step(edit self) -> Step<P.Move, P.Feature>? fails Error {
 }
 
 fn Search.situation(self) -> Situation<P.Feature> {
-  claim result.step == @steps + 1 and result.cost == @cost and result.best_cost == @pool.best.cost
+  claim result.step == @steps + 1 and result.cost == @cost and result.best_cost == @best_so_far.cost
   claim identical(result.bans, @bans) and identical(result.usage, @usage)
 
   Situation {
     step: @steps + 1,
     cost: @cost,
-    best_cost: @pool.best_cost,
+    best_cost: @best_so_far.cost,
     bans: @bans,
     states: @states,
     usage: @usage,
@@ -624,7 +643,7 @@ fn Search.situation(self) -> Situation<P.Feature> {
 // Whether the next step steers.
 fn Search.is_steering(self) -> Bool {
   if @options.steering_steps == 0 { return false }
-  steps_since_best = @steps - @pool.best_step
+  steps_since_best = @steps - @best_so_far.step
   steps_since_best % (@options.patience + @options.steering_steps) >= @options.patience
 }
 
@@ -638,12 +657,12 @@ internal spec fn Search.began_with(self, problem: P, start: P.Solution, options:
 
 internal spec fn Search.has_runners_up(self, runners_up: [Found<P.Solution>]) -> Bool {
   if @journal is some(kept) {
-    @history.has_runners_up(@pool.best, runners_up, @options, kept.changes)
+    @history.has_runners_up(@best(), runners_up, @options, kept.changes)
   } else {
     spec start = @history.start
-    spec is_listed = identical(start, @pool.best) or pool.is_among(start, @pool.runners_up)
+    spec is_listed = identical(start, @best()) or ranking.is_among(start, @pool.runners_up)
     spec extra = if @options.lists_start and not is_listed { [start] } else { [] }
-    identical(runners_up, @pool.runners_up + extra) and pool.are_ranked(@pool.best, runners_up)
+    identical(runners_up, @pool.runners_up + extra) and ranking.are_ranked(@best(), runners_up)
   }
 }
 
@@ -662,8 +681,8 @@ spec fn keeps_limits<Solution: Copy + Owned>(
 // Whether each of these says truly how it differs from the best, and that's by enough.
 spec fn Search.has_differences(self, alternatives: [Alternative<P.Solution, P.Feature>]) -> Bool {
   every other in alternatives {
-    @history.has_only(other.step, @pool.best.step, other.has)
-      and @history.has_only(@pool.best.step, other.step, other.lacks)
+    @history.has_only(other.step, @best_so_far.step, other.has)
+      and @history.has_only(@best_so_far.step, other.step, other.lacks)
       and other.has.size + other.lacks.size >= @options.least_difference
   }
 }

@@ -2,6 +2,8 @@
 
 part of history
 
+import ../ranking
+
 internal proof fn choice_is_permitted<P: Problem>(
   past: History<P>,
   turn: Turn<P>,
@@ -55,8 +57,8 @@ internal proof fn still_a_walk<P: Problem>(
 internal proof fn still_has_best<P: Problem>(
   past: History<P>,
   turn: Turn<P>,
-  before: Found<P.Solution>,
-  after: Found<P.Solution>,
+  before: ranking.Found<P.Solution>,
+  after: ranking.Found<P.Solution>,
 ) {
   require past.has_best(before) and before.step < turn.step.number
   require identical(after, if turn.step.cost < before.cost { turn.reached() } else { before })
@@ -72,7 +74,7 @@ internal proof fn best_has_its_cost<P: Problem>(
   story: History<P>,
   problem: P,
   checks_costs: Bool,
-  best: Found<P.Solution>,
+  best: ranking.Found<P.Solution>,
 ) {
   require story.is_walk_in(problem, checks_costs) and story.has_best(best)
   claim if checks_costs { has_cost(problem, best.solution, best.cost) }
@@ -91,7 +93,7 @@ internal proof fn visits_have_their_costs<P: Problem>(
 
 internal proof fn stops_at_best<P: Problem>(
   story: History<P>,
-  best: Found<P.Solution>,
+  best: ranking.Found<P.Solution>,
   target: Int,
 ) {
   require story.is_numbered() and story.has_best(best) and best.cost <= target

@@ -64,17 +64,17 @@ spec fn Journal.misses_none(self, best: Candidate, chosen: [Candidate], options:
 }
 
 proof fn follows_the_rule<P: Problem>(
-  kept: Journal<P>,
+  journal: Journal<P>,
   best: Found<P.Solution>,
   chosen: [Candidate],
   runners_up: [Found<P.Solution>],
   options: Options,
 ) {
   spec first = Candidate { cost: best.cost, step: best.step }
-  spec story = kept.history
+  spec story = journal.history
 
   require story.is_numbered()
-  require kept.are_apart(first, chosen, options) and kept.misses_none(first, chosen, options)
+  require journal.are_apart(first, chosen, options) and journal.misses_none(first, chosen, options)
   require runners_up.size == chosen.size and every at, found in runners_up {
     found.cost == chosen[at].cost
       and found.step == chosen[at].step
@@ -82,14 +82,14 @@ proof fn follows_the_rule<P: Problem>(
       and identical(found.solution, story.up_to(found.step).here().solution)
   }
 
-  claim story.has_ranked(best, runners_up, options, kept.changes)
+  claim story.has_ranked(best, runners_up, options, journal.changes)
 
   prove every found in story.first_visits() {
     found.step <= story.turns.size and identical(found, story.up_to(found.step).here())
   }
 
-  prove every at, found in runners_up { pool.is_among(found, story.first_visits()) } by {
-    prove kept.candidates.has(chosen[at])
+  prove every at, found in runners_up { is_among(found, story.first_visits()) } by {
+    prove journal.candidates.has(chosen[at])
   }
 }
 
