@@ -10,23 +10,8 @@ import ./history { History, Turn }
 import ./ranking { Found, is_among, is_within }
 import ./tabu { Options, Problem, Step }
 
-// A runner-up, and how it differs from the best. A feature is listed once for each copy.
-pub data Alternative<Solution: Copy + Owned, Feature: Key + Copy + Owned> {
-  solution: Solution,
-  cost: Int,
-  step: Size,
-  // What it has and the best lacks.
-  has: List<Feature>,
-  // What it lacks and the best has.
-  lacks: List<Feature>,
-}
-
-internal fn Alternative.found(self) -> Found<Solution> {
-  Found { solution: @solution, cost: @cost, step: @step }
-}
-
 internal type Journal<P: Problem> {
-  start: P.Solution,
+  internal readonly start: Found<P.Solution>,
   moves: List<P.Move>,
   internal readonly changes: Changes<P.Feature>,
   // The start, and each solution that wasn't a repeat.
@@ -35,7 +20,7 @@ internal type Journal<P: Problem> {
   // For the claims: all that has happened.
   internal readonly history: ProofOnly<History<P>>,
 }
-  claim identical(@start, @history.start.solution)
+  claim identical(@start, @history.start)
   claim @moves.size == @history.turns.size
     and every at, turn in @history.turns { identical(@moves[at], turn.step.move) }
   claim @history.has_made(@changes)
@@ -51,7 +36,7 @@ internal fn Journal.new(start: Found<P.Solution>) -> Journal<P> {
   claim identical(result.history, History<P> { start, turns: [] })
 
   Journal {
-    start: start.solution,
+    start,
     moves: [],
     changes: Changes.new(),
     candidates: [Candidate { cost: start.cost, step: start.step }],
@@ -73,55 +58,30 @@ internal fn Journal.record(edit self, step: Step<P.Move, P.Feature>, turn: Proof
   @history = proof_only(@history.then(turn))
 }
 
-internal fn Journal.alternatives(
+// The runners-up that earn a place by their rank.
+internal fn Journal.ranked(
   self,
   problem: P,
   best_cost: Int,
   best_step: Size,
   options: Options,
   best: ProofOnly<Found<P.Solution>>,
-) -> List<Alternative<P.Solution, P.Feature>> {
-  proved require best.cost == best_cost and best.step == best_step
+) -> List<Found<P.Solution>> {
   proved require @history.is_walk_in(problem, options.checks_costs) and @history.is_numbered()
-  proved require @history.has_best(best) and options.least_difference > 0
-  claim @history.has_runners_up(best, result.map(other => other.found()), options, @changes)
-  claim every other in result {
-    @history.has_only(other.step, best.step, other.has)
-      and @history.has_only(best.step, other.step, other.lacks)
-  }
+  proved require @history.has_best(best) and best.cost == best_cost and best.step == best_step
+  proved require options.least_difference > 0
+  claim @history.has_ranked(best, result, options, @changes)
 
-  claim every other in result {
-    other.has.size + other.lacks.size >= options.least_difference
-  }
-
-  var chosen = @choose(Candidate { cost: best_cost, step: best_step }, options)
-  spec ranked = chosen
-  if options.lists_start and @is_start_apart(best_step, chosen, options.least_difference) {
-    chosen.push(@candidates[0])
-  }
-
+  chosen = @choose(Candidate { cost: best_cost, step: best_step }, options)
   solutions = @replay(problem, chosen.map(candidate => candidate.step))
-  alternatives = chosen.map(candidate => Alternative {
+  ranked = chosen.map(candidate => Found {
     solution: solutions[candidate.step],
     cost: candidate.cost,
     step: candidate.step,
-    has: @changes.only_in(candidate.step, best_step),
-    lacks: @changes.only_in(best_step, candidate.step),
   })
 
-  prove every candidate in chosen {
-    @changes.count_only_in(candidate.step, best.step)
-        + @changes.count_only_in(best.step, candidate.step)
-      >= options.least_difference
-  } by {
-    // What it has and what it lacks add up to the difference that it was chosen by.
-    changes.counts_both_ways(@changes, candidate.step, best.step)
-  }
-
-  spec runners_up = alternatives.map(other => other.found())
-  proof follows_the_rule(self, best, ranked, runners_up[..ranked.size], options)
-  proof start_comes_last(@history, best, runners_up, ranked.size, options, @changes)
-  alternatives
+  proof follows_the_rule(self, best, chosen, ranked, options)
+  ranked
 }
 
 // Each solution that's listed rules out all that are too near it, itself included. The next
@@ -159,17 +119,6 @@ fn Journal.choose(self, best: Candidate, options: Options) -> List<Candidate> {
   chosen
 }
 
-// Whether the start differs enough from the best and from each of these. It doesn't if it's one of
-// them.
-fn Journal.is_start_apart(self, best_step: Size, chosen: [Candidate], least: Size) -> Bool {
-  claim result
-    == (@changes.difference(0, best_step) >= least
-      and every listed in chosen { @changes.difference(0, listed.step) >= least })
-
-  differences = @changes.differences_from(0)
-  differences[best_step] >= least and chosen.all(listed => differences[listed.step] >= least)
-}
-
 // Returns the solution that each of these steps reached.
 fn Journal.replay(self, problem: P, steps: [Size]) -> Map<Size, P.Solution> {
   proved require @history.is_walk_in(problem, false)
@@ -177,7 +126,7 @@ fn Journal.replay(self, problem: P, steps: [Size]) -> Map<Size, P.Solution> {
     step <= @moves.size and identical(solution, @history.up_to(step).here().solution)
   }
 
-  var solutions = Map<Size, P.Solution>(), solution = @start, reached = 0
+  var solutions = Map<Size, P.Solution>(), solution = @start.solution, reached = 0
   in_order = steps.sorted()
   for done, step in in_order {
     invariant 0 <= reached <= @moves.size

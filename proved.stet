@@ -63,7 +63,7 @@ pub fn search(graph: Graph, start: Size, max_steps: Size, options: Options) -> O
   prove every done: Search<Graph> {
     if done.began_with(graph, start, options)
         and options.keeps_trace
-        and done.has_runners_up(outcome.runners_up) {
+        and done.shortlist.calls_for(outcome.runners_up) {
       every found in outcome.runners_up {
         is_reached(start, done.trace, found.step, found.solution)
       }

@@ -6,9 +6,8 @@ pub module
 import ./bans { Bans }
 import ./best { Best }
 import ./history { History, Menu, Turn }
-import ./journal { Journal }
 import ./moves as choosing { Choice, Offer, Situation }
-import ./pool { Pool }
+import ./shortlist { Shortlist, keeps_limits }
 import ./states { States }
 import ./tenure { Tenure }
 import ./usage { Usage }
@@ -18,7 +17,7 @@ pub type Moves<Move: Copy + Owned, Feature: Key + Copy + Owned> = choosing.Moves
 pub type Found<Solution: Copy + Owned> = ranking.Found<Solution>
 
 pub type Alternative<Solution: Copy + Owned, Feature: Key + Copy + Owned> =
-  journal.Alternative<Solution, Feature>
+  shortlist.Alternative<Solution, Feature>
 
 pub type Reason = choosing.Reason
 
@@ -149,8 +148,8 @@ pub fn improve<P: Problem>(
     any done: Search<P> {
       done.began_with(old problem, old start, options)
         and identical(result.best, done.best())
-        and done.has_runners_up(result.runners_up)
-        and done.has_differences(result.alternatives)
+        and done.shortlist.calls_for(result.runners_up)
+        and done.shortlist.has_differences(result.alternatives)
         and identical(result.trace, done.trace)
         and result.steps == done.steps
         and if result.ending == :no_moves { done.has_no_move() }
@@ -244,16 +243,16 @@ pub fn improve<P: Problem>(
     history.best_has_its_cost(search.history, old problem, options.checks_costs, search.best())
   }
 
-  (runners_up, alternatives) = search.shortlist()
-  proof history.visits_have_their_costs(search.history, old problem, options.checks_costs)
-  Outcome {
-    best: search.best(),
-    runners_up,
-    trace: search.trace,
-    steps: search.steps,
-    ending,
-    alternatives,
+  best = search.best()
+  runners_up = search.runners_up()
+  alternatives = if options.least_difference > 0 {
+    search.shortlist.compare(runners_up, best.step)
+  } else {
+    []
   }
+
+  proof history.visits_have_their_costs(search.history, old problem, options.checks_costs)
+  Outcome { best, runners_up, trace: search.trace, steps: search.steps, ending, alternatives }
 }
 
 // A search in progress, for a caller who wants to watch it, pause it or stop it by the clock.
@@ -265,11 +264,7 @@ pub type Search<P: Problem> {
   states: States<P.Feature>,
   usage: Usage<P.Feature>,
   best_so_far: Best<P.Solution>,
-  pool: Pool<P.Solution>,
-  // With a least difference, the runners-up come from here, and the pool keeps none.
-  journal: Journal<P>?,
-  // The start, if it's to be listed and there's no journal to keep it, since the pool may drop it.
-  start: Found<P.Solution>?,
+  internal readonly shortlist: Shortlist<P>,
   pub readonly current: P.Solution,
   pub readonly cost: Int,
   pub readonly steps: Size,
@@ -303,16 +298,9 @@ pub type Search<P: Problem> {
     @best_so_far.cost <= state.1 and @history.has_had_cost(state.1)
   }
 
-  // The runners-up are chosen from every solution that wasn't taken for a repeat.
-  claim @pool.is_behind(@best_so_far.found(@current))
-  claim identical(@pool.given, @history.first_visits())
-  claim every found in @pool.given { found.step <= @steps }
-  claim (@journal is none) == (@options.least_difference == 0)
-  claim if @journal is some(kept) { identical(kept.history, @history) }
-  claim if @journal is none { @pool.max_runners_up == @options.max_runners_up }
-  claim (@start is not none) == (@options.lists_start and @journal is none)
-  claim if @start is some(start) { identical(start, @history.start) }
-  claim @pool.margin == @options.margin
+  // The runners-up are chosen from all that has happened, by the caller's options.
+  claim identical(@shortlist.history, @history) and @shortlist.options == @options
+  claim identical(@shortlist.best, @best_so_far.found(@current))
   claim @trace.size == if @options.keeps_trace { @steps } else { 0 }
 
   // Every step so far has kept to the options, and nothing is forgotten between steps.
@@ -343,7 +331,6 @@ pub fn Search.new(
   states = States<P.Feature>.new(cost)
   usage = Usage<P.Feature>.new()
   spec learned = (tenure, states, usage)
-  has_journal = options.least_difference > 0
   Search {
     problem,
     options,
@@ -352,9 +339,7 @@ pub fn Search.new(
     states,
     usage,
     best_so_far: Best.new(cost, 0),
-    pool: Pool.new(first, if has_journal { 0 } else { options.max_runners_up }, options.margin),
-    journal: if has_journal { Journal<P>.new(first) } else { none },
-    start: if options.lists_start and not has_journal { first } else { none },
+    shortlist: Shortlist<P>.new(first, options),
     current: start,
     cost,
     steps: 0,
@@ -375,9 +360,9 @@ pub fn Search.best(self) -> Found<P.Solution> {
 // A copy of the runners-up so far, cheapest first. With a least difference, finding each takes a
 // pass over all the steps, and it fails as `alternatives` does.
 pub fn Search.runners_up(self) -> List<Found<P.Solution>> fails Error {
-  claim succeeds and @has_runners_up(result)
+  claim succeeds and @shortlist.calls_for(result)
 
-  @shortlist().0
+  @shortlist.list(@problem, @best_so_far)
 }
 
 // The same runners-up. With a least difference, each says how it differs from the best so far.
@@ -386,71 +371,10 @@ pub fn Search.runners_up(self) -> List<Found<P.Solution>> fails Error {
 // With a least difference and cost checks, it fails if one of them doesn't have its listed cost.
 // That takes an `apply` that isn't repeatable, and the claims are only proved for ones that are.
 pub fn Search.alternatives(self) -> List<Alternative<P.Solution, P.Feature>> fails Error {
-  claim succeeds and @has_runners_up(result.map(other => other.found()))
-  claim if succeeds and @options.least_difference > 0 { @has_differences(result) }
+  claim succeeds and @shortlist.calls_for(result.map(other => other.found()))
+  claim if succeeds and @options.least_difference > 0 { @shortlist.has_differences(result) }
 
-  if @journal is some(kept) {
-    remade = kept.alternatives(
-      @problem,
-      @best_so_far.cost,
-      @best_so_far.step,
-      @options,
-      proof_only(@best()),
-    )
-    proof history.visits_have_their_costs(@history, @problem, @options.checks_costs)
-    if @options.checks_costs { check_costs(@problem, remade) }
-    return remade
-  }
-
-  var others = List<Alternative<P.Solution, P.Feature>>()
-  for Found { solution, cost, step } in take @pooled() {
-    others.push(Alternative { solution, cost, step, has: [], lacks: [] })
-  }
-
-  others
-}
-
-fn check_costs<P: Problem>(problem: P, others: [Alternative<P.Solution, P.Feature>]) fails Error {
-  claim succeeds == every other in others { history.has_cost(problem, other.solution, other.cost) }
-
-  for other in others {
-    actual = problem.cost(other.solution)
-    if actual != other.cost { fail :wrong_runner_up(other.step, other.cost, actual) }
-  }
-}
-
-// An outcome's `runners_up` and `alternatives`.
-fn Search.shortlist(self) -> (List<Found<P.Solution>>, List<Alternative<P.Solution, P.Feature>>)
-    fails Error {
-  claim succeeds and @has_runners_up(result.0) and @has_differences(result.1)
-  claim if succeeds {
-    ranking.are_in_order(@best(), result.0) and keeps_limits(@best(), result.0, @options)
-  }
-
-  claim if succeeds {
-    every found in result.0 { ranking.is_among(found, @history.first_visits()) }
-  }
-
-  claim if succeeds and @options.least_difference > 0 {
-    identical(result.0, result.1.map(other => other.found()))
-  }
-
-  if @journal is none { return (@pooled(), []) }
-  alternatives = @alternatives()
-  (alternatives.map(other => other.found()), alternatives)
-}
-
-// The runners-up of a search with no least difference.
-fn Search.pooled(self) -> List<Found<P.Solution>> {
-  proved require @journal is none
-  claim @has_runners_up(result)
-
-  var listed = @pool.runners_up
-  if @start is some(start) and @best_so_far.step != 0 and listed.all(found => found.step != 0) {
-    listed.push(start)
-  }
-
-  listed
+  @shortlist.compare(@runners_up(), @best_so_far.step)
 }
 
 // Takes up to `max_steps` more steps. It can be called again, and carries on as if it hadn't
@@ -571,7 +495,7 @@ pub fn Search.step(edit self) -> Step<P.Move, P.Feature>? fails Error {
     checked = some(next)
   }
 
-  wants_beaten = @pool.wants_beaten(@best_so_far.cost, cost)
+  wants_beaten = @shortlist.wants_beaten(@best_so_far.cost, cost)
   beaten = @best_so_far.leave(@current, cost, number, wants_beaten)
   if take checked is some(next) {
     @current = next
@@ -584,10 +508,6 @@ pub fn Search.step(edit self) -> Step<P.Move, P.Feature>? fails Error {
 
   @usage.record(offer.adds, offer.removes, number)
   repeats = @states.visit(offer.adds, offer.removes, cost, number)
-  if repeats is none {
-    @pool.add(@current, cost, number, @best_so_far, beaten, proof_only((old self).best()))
-  }
-
   @tenure.react(repeats is not none)
   bans_end = number + @tenure.length() + 1
   @bans.ban_undoing(offer.adds, offer.removes, bans_end)
@@ -620,7 +540,7 @@ pub fn Search.step(edit self) -> Step<P.Move, P.Feature>? fails Error {
   @history = proof_only(@history.then(turn))
   @learned = proof_only((@tenure, @states, @usage))
 
-  if edit @journal is some(kept) { kept.record(step, proof_only(turn)) }
+  @shortlist.record(step, @current, @best_so_far, beaten, proof_only(turn))
   if @options.keeps_trace { @trace.push(step) }
   step
 }
@@ -653,38 +573,6 @@ spec fn Search.here(self) -> Found<P.Solution> {
 
 internal spec fn Search.began_with(self, problem: P, start: P.Solution, options: Options) -> Bool {
   identical(@problem, problem) and identical(@history.start.solution, start) and @options == options
-}
-
-internal spec fn Search.has_runners_up(self, runners_up: [Found<P.Solution>]) -> Bool {
-  if @journal is some(kept) {
-    @history.has_runners_up(@best(), runners_up, @options, kept.changes)
-  } else {
-    spec start = @history.start
-    spec is_listed = identical(start, @best()) or ranking.is_among(start, @pool.runners_up)
-    spec extra = if @options.lists_start and not is_listed { [start] } else { [] }
-    identical(runners_up, @pool.runners_up + extra) and ranking.are_ranked(@best(), runners_up)
-  }
-}
-
-// Only the start may be past the margin or the end of a full list, and only if it was asked for.
-spec fn keeps_limits<Solution: Copy + Owned>(
-  best: Found<Solution>,
-  runners_up: [Found<Solution>],
-  options: Options,
-) -> Bool {
-  every at, found in runners_up {
-    (at < options.max_runners_up and not found.is_past(options.margin, best))
-      or (options.lists_start and found.step == 0 and at == runners_up.size - 1)
-  }
-}
-
-// Whether each of these says truly how it differs from the best, and that's by enough.
-spec fn Search.has_differences(self, alternatives: [Alternative<P.Solution, P.Feature>]) -> Bool {
-  every other in alternatives {
-    @history.has_only(other.step, @best_so_far.step, other.has)
-      and @history.has_only(@best_so_far.step, other.step, other.lacks)
-      and other.has.size + other.lacks.size >= @options.least_difference
-  }
 }
 
 spec fn Search.has_no_move(self) -> Bool {
