@@ -1,24 +1,18 @@
 // A search in progress, and how it takes a step.
 
-import ./bans { Bans }
 import ./best { Best }
 import ./history { History, Menu, Turn }
+import ./memory { Memory }
 import ./moves { Choice, Moves, Offer, Situation }
 import ./ranking { Found }
 import ./shortlist { Alternative, Shortlist }
-import ./states { States }
 import ./tabu { Ending, Error, Options, Problem, Step }
-import ./tenure { Tenure }
-import ./usage { Usage }
 
 // A search in progress, for a caller who wants to watch it, pause it or stop it by the clock.
 pub type Search<P: Problem> {
   problem: P,
   options: Options,
-  bans: Bans<P.Feature>,
-  tenure: Tenure,
-  states: States<P.Feature>,
-  usage: Usage<P.Feature>,
+  memory: Memory<P.Feature>,
   best_so_far: Best<P.Solution>,
   internal readonly shortlist: Shortlist<P>,
   pub readonly current: P.Solution,
@@ -29,12 +23,15 @@ pub type Search<P: Problem> {
   // For the claims: what was offered on the latest step, and all that has happened.
   offered: ProofOnly<List<Offer<P.Move, P.Feature>>>,
   internal readonly history: ProofOnly<History<P>>,
-  // The tenure, the states and the usage, as the latest step left them.
-  learned: ProofOnly<(Tenure, States<P.Feature>, Usage<P.Feature>)>,
+  // The memory, as the latest step left it. Only `step` sets this, so it catches any other code
+  // that changes the memory, such as a `run` that forgets the visited states when it's called
+  // again. The history can't tell, since it doesn't say what the states, the usage or a calm spell
+  // should be.
+  learned: ProofOnly<Memory<P.Feature>>,
 }
   // Every step so far has obeyed the bans, and the bans that it holds are the ones that were set.
   claim @history.obeys_bans()
-  claim @history.has_set(@bans)
+  claim @history.has_set(@memory.bans)
   claim @history.turns.size == @steps
     and identical(@history.here(), Found { solution: @current, cost: @cost, step: @steps })
   claim if @options.keeps_trace { identical(@trace, @history.trace()) }
@@ -50,7 +47,7 @@ pub type Search<P: Problem> {
   claim if @best_so_far.step > 0 and @options.keeps_trace {
     @trace.get(@best_so_far.step - 1)?.cost == @best_so_far.cost
   }
-  claim every state, _ in @states.last_visits {
+  claim every state, _ in @memory.states.last_visits {
     @best_so_far.cost <= state.1 and @history.has_had_cost(state.1)
   }
 
@@ -61,9 +58,10 @@ pub type Search<P: Problem> {
 
   // Every step so far has kept to the options, and nothing is forgotten between steps.
   claim @history.keeps_to(@options)
-  claim @tenure.length() == @history.tenure(@options)
-  claim identical(@learned, (@tenure, @states, @usage))
-  claim @tenure.shortest == @options.tenure and @tenure.max_extra == @options.max_extra_tenure
+  claim @memory.tenure.length() == @history.tenure(@options)
+  claim identical(@learned, @memory)
+  claim @memory.tenure.shortest == @options.tenure
+    and @memory.tenure.max_extra == @options.max_extra_tenure
 
   // Nothing rewrites the past, or changes what's being searched.
   claim every pub method {
@@ -83,17 +81,12 @@ pub fn Search.new(
   cost = problem.cost(start)
   first = Found { solution: start, cost, step: 0 }
   spec story = History<P> { start: first, turns: [] }
-  tenure = Tenure.new(options.tenure, options.max_extra_tenure, options.relax_after)
-  states = States<P.Feature>.new(cost)
-  usage = Usage<P.Feature>.new()
-  spec learned = (tenure, states, usage)
+  memory = Memory<P.Feature>.new(cost, options)
+  spec learned = memory
   Search {
     problem,
     options,
-    bans: Bans.new(),
-    tenure,
-    states,
-    usage,
+    memory,
     best_so_far: Best.new(cost, 0),
     shortlist: Shortlist<P>.new(first, options),
     current: start,
@@ -183,7 +176,7 @@ pub fn Search.step(edit self) -> Step<P.Move, P.Feature>? fails Error {
 
   // A forbidden move is taken only if it beats the best cost so far, or if every move is forbidden.
   claim if succeeds and result is some(step) {
-    if (old @bans).covers(step.adds, step.removes, step.number) {
+    if (old @memory.bans).covers(step.adds, step.removes, step.number) {
       (old @history).is_new_best(step.cost) or every offer in @offered {
         (old self).situation().forbids(offer.delta, offer.adds, offer.removes)
       }
@@ -214,43 +207,31 @@ pub fn Search.step(edit self) -> Step<P.Move, P.Feature>? fails Error {
 
   // It sets its own bans, and moves the end of no other.
   claim if succeeds and result is some(step) {
-    step.bans_end == step.number + @tenure.length() + 1
-      and @bans.extends(old @bans, step.adds, step.removes, step.bans_end)
+    step.bans_end == step.number + @memory.tenure.length() + 1
+      and @memory.bans.extends(old @memory.bans, step.adds, step.removes, step.bans_end)
   }
 
   // Bans get longer when a state repeats, and only then.
   claim if succeeds and result is some(step) {
     if step.repeats is none {
-      @options.tenure <= @tenure.length() <= (old @tenure).length()
+      @options.tenure <= @memory.tenure.length() <= (old @memory.tenure).length()
     } else {
-      @tenure.length() > (old @tenure).length()
-        or @tenure.length() == @options.tenure + @options.max_extra_tenure
+      @memory.tenure.length() > (old @memory.tenure).length()
+        or @memory.tenure.length() == @options.tenure + @options.max_extra_tenure
     }
   }
 
-  var moves = Moves<P.Move, P.Feature>.new(@situation())
-  @problem.offer_moves(@current, edit moves)
-  offered = moves.offered
-  prove history.offers_from(@problem, @current, @situation()) is some(made)
-    and identical(made, offered)
-  Choice { offer, reason } = moves.choice() else {
+  (choice, offered) = @choose()
+  Choice { offer, reason } = choice else {
     @offered = offered
     return none
   }
 
-  spec choice = Choice { offer, reason }
-  number = @steps + 1
-  is_steering = @is_steering()
-  cost = @cost.checked_add(offer.delta) else fail :cost_overflow(number)
-  var checked: P.Solution? = none
-  if @options.checks_costs {
-    var next = @current
-    @problem.apply(edit next, offer.move)
-    actual = @problem.cost(next)
-    if actual != cost { fail :wrong_delta(number, cost, actual) }
-    checked = some(next)
-  }
+  // This is all that can fail, so nothing changes before it.
+  (cost, checked) = @check(offer)
 
+  spec taken = Choice { offer, reason }
+  (number, is_steering) = (@steps + 1, @is_steering())
   wants_beaten = @shortlist.wants_beaten(@best_so_far.cost, cost)
   beaten = @best_so_far.leave(@current, cost, number, wants_beaten)
   if take checked is some(next) {
@@ -259,16 +240,8 @@ pub fn Search.step(edit self) -> Step<P.Move, P.Feature>? fails Error {
     @problem.apply(edit @current, offer.move)
   }
 
-  @cost = cost
-  @steps = number
-
-  @usage.record(offer.adds, offer.removes, number)
-  repeats = @states.visit(offer.adds, offer.removes, cost, number)
-  @tenure.react(repeats is not none)
-  bans_end = number + @tenure.length() + 1
-  @bans.ban_undoing(offer.adds, offer.removes, bans_end)
-
-  @offered = offered
+  (@cost, @steps) = (cost, number)
+  (repeats, bans_end) = @memory.learn(offer.adds, offer.removes, cost, number)
   step = Step {
     number,
     move: offer.move,
@@ -287,31 +260,61 @@ pub fn Search.step(edit self) -> Step<P.Move, P.Feature>? fails Error {
     solution: @current,
   }
 
-  proof history.choice_is_permitted(@history, turn, choice)
+  proof history.choice_is_permitted(@history, turn, taken)
   proof history.still_obeys_bans(@history, turn)
   proof history.still_a_walk(@history, turn, @problem, @options.checks_costs)
   proof history.still_has_best(@history, turn, (old self).best(), @best_so_far.found(@current))
-  proof history.sets_its_bans(@history, turn, old @bans, @bans)
+  proof history.sets_its_bans(@history, turn, old @memory.bans, @memory.bans)
   proof history.still_keeps_to(@history, turn, @options)
+  @offered = offered
   @history = proof_only(@history.then(turn))
-  @learned = proof_only((@tenure, @states, @usage))
+  @learned = proof_only(@memory)
 
   @shortlist.record(step, @current, @best_so_far, beaten, proof_only(turn))
   if @options.keeps_trace { @trace.push(step) }
   step
 }
 
+// Returns the move to take, or none if the problem offers none, and for the claims, all that it
+// offered.
+fn Search.choose(self) -> (Choice<P.Move, P.Feature>?, ProofOnly<List<Offer<P.Move, P.Feature>>>) {
+  spec offers = result.1
+
+  claim history.offers_from(@problem, @current, @situation()) is some(made)
+    and identical(made, offers)
+  claim (result.0 is none) == offers.is_empty()
+  claim if result.0 is some(choice) { choice.follows_rules(offers, @situation()) }
+
+  var moves = Moves<P.Move, P.Feature>.new(@situation())
+  @problem.offer_moves(@current, edit moves)
+  (moves.choice(), moves.offered)
+}
+
+// Returns the cost after a move. With cost checks, it makes the move on a copy of the current
+// solution, and returns that too, so that the move isn't applied twice.
+fn Search.check(self, offer: Offer<P.Move, P.Feature>) -> (Int, P.Solution?) fails Error {
+  number = @steps + 1
+  cost = @cost.checked_add(offer.delta) else fail :cost_overflow(number)
+  if not @options.checks_costs { return (cost, none) }
+
+  var next = @current
+  @problem.apply(edit next, offer.move)
+  actual = @problem.cost(next)
+  if actual != cost { fail :wrong_delta(number, cost, actual) }
+  (cost, some(next))
+}
+
 fn Search.situation(self) -> Situation<P.Feature> {
   claim result.step == @steps + 1 and result.cost == @cost and result.best_cost == @best_so_far.cost
-  claim identical(result.bans, @bans) and identical(result.usage, @usage)
+  claim identical(result.bans, @memory.bans) and identical(result.usage, @memory.usage)
 
   Situation {
     step: @steps + 1,
     cost: @cost,
     best_cost: @best_so_far.cost,
-    bans: @bans,
-    states: @states,
-    usage: @usage,
+    bans: @memory.bans,
+    states: @memory.states,
+    usage: @memory.usage,
     is_steering: @is_steering(),
   }
 }
