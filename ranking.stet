@@ -19,15 +19,6 @@ internal spec fn is_among<Solution: Copy + Owned>(
   any other in list { identical(found, other) }
 }
 
-internal spec fn are_in_order<Solution: Copy + Owned>(
-  best: Found<Solution>,
-  runners_up: [Found<Solution>],
-) -> Bool {
-  (every found in runners_up { best.cost <= found.cost }) and every i in 0..runners_up.size {
-    every j in 0..i { runners_up[j].cost <= runners_up[i].cost }
-  }
-}
-
 // Whether these are in order of cost and then of step, so that none is there twice.
 internal spec fn are_ranked<Solution: Copy + Owned>(
   best: Found<Solution>,

@@ -8,7 +8,7 @@ import ./ranking { Found }
 import ./shortlist { Alternative, Shortlist }
 import ./tabu { Ending, Error, Options, Problem, Step }
 
-// A search in progress, for a caller who wants to watch it, pause it or stop it by the clock.
+// This is for a caller who wants to watch a search, pause it or stop it by the clock.
 pub type Search<P: Problem> {
   problem: P,
   options: Options,
@@ -29,12 +29,15 @@ pub type Search<P: Problem> {
   // should be.
   learned: ProofOnly<Memory<P.Feature>>,
 }
-  // Every step so far has obeyed the bans, and the bans that it holds are the ones that were set.
-  claim @history.obeys_bans()
-  claim @history.has_set(@memory.bans)
+  // What a caller can read is what has happened.
   claim @history.turns.size == @steps
     and identical(@history.here(), Found { solution: @current, cost: @cost, step: @steps })
   claim if @options.keeps_trace { identical(@trace, @history.trace()) }
+  claim @trace.size == if @options.keeps_trace { @steps } else { 0 }
+
+  // Every step so far has obeyed the bans, and the bans that it holds are the ones that were set.
+  claim @history.obeys_bans()
+  claim @history.has_set(@memory.bans)
 
   // No step has been spent standing still while there was somewhere to go.
   claim @history.keeps_moving()
@@ -54,7 +57,6 @@ pub type Search<P: Problem> {
   // The runners-up are chosen from all that has happened, by the caller's options.
   claim identical(@shortlist.history, @history) and @shortlist.options == @options
   claim identical(@shortlist.best, @best_so_far.found(@current))
-  claim @trace.size == if @options.keeps_trace { @steps } else { 0 }
 
   // Every step so far has kept to the options, and nothing is forgotten between steps.
   claim @history.keeps_to(@options)
@@ -107,20 +109,24 @@ pub fn Search.best(self) -> Found<P.Solution> {
 }
 
 // A copy of the runners-up so far, cheapest first. With a least difference, finding each takes a
-// pass over all the steps, and it fails as `alternatives` does.
+// pass over all the steps. With cost checks too, it fails if one doesn't have its listed cost.
 pub fn Search.runners_up(self) -> List<Found<P.Solution>> fails Error {
-  claim succeeds and @shortlist.calls_for(result)
+  // Only an `apply` that isn't repeatable can make it fail. That takes an effect, such as a random
+  // choice, and the claims are only proved for problems that have none.
+  claim succeeds
+
+  claim if succeeds { @shortlist.calls_for(result) }
 
   @shortlist.list(@problem, @best_so_far)
 }
 
-// The same runners-up. With a least difference, each says how it differs from the best so far.
-// Without one, `has` and `lacks` aren't known, and are empty.
-//
-// With a least difference and cost checks, it fails if one of them doesn't have its listed cost.
-// That takes an `apply` that isn't repeatable, and the claims are only proved for ones that are.
+// The same runners-up, and the same failure. With a least difference, each says how it differs from
+// the best so far. Without one, `has` and `lacks` aren't known, and are empty.
 pub fn Search.alternatives(self) -> List<Alternative<P.Solution, P.Feature>> fails Error {
-  claim succeeds and @shortlist.calls_for(result.map(other => other.found()))
+  // Like that of `runners_up`, this is only proved for an `apply` that's repeatable.
+  claim succeeds
+
+  claim if succeeds { @shortlist.calls_for(result.map(other => other.found())) }
   claim if succeeds and @options.least_difference > 0 { @shortlist.has_differences(result) }
 
   @shortlist.compare(@runners_up(), @best_so_far.step)
@@ -129,7 +135,7 @@ pub fn Search.alternatives(self) -> List<Alternative<P.Solution, P.Feature>> fai
 // Takes up to `max_steps` more steps. It can be called again, and carries on as if it hadn't
 // stopped.
 pub fn Search.run(edit self, max_steps: Size) -> Ending fails Error {
-  claim @best_so_far.cost <= old @best_so_far.cost and @options == old @options
+  claim @best_so_far.cost <= old @best_so_far.cost
   claim identical(@best(), (old self).best()) or @best_so_far.step > old @steps
   claim @steps <= old @steps + max_steps
   claim if fails { @has_wrong_move() }
@@ -158,6 +164,7 @@ fn Search.has_reached_target(self) -> Bool {
 
 // Takes one move and says why, or returns none if the problem offers no move.
 pub fn Search.step(edit self) -> Step<P.Move, P.Feature>? fails Error {
+  // It changes nothing unless it takes a move, and then adds just that step.
   claim if fails { identical(self, old self) and @has_wrong_move() }
   claim if succeeds and result is none { @has_no_move() }
   claim identical(@best(), (old self).best()) or @best_so_far.step == old @steps + 1

@@ -114,8 +114,7 @@ internal fn Shortlist.list(self, problem: P, best: Best<P.Solution>) -> List<Fou
   proved require @history.is_walk_in(problem, @options.checks_costs) and @history.is_numbered()
   proved require @history.has_best(@best) and best.cost == @best.cost and best.step == @best.step
 
-  // Only an `apply` that isn't repeatable can make it fail. That takes an effect, such as a random
-  // choice, and the claims are only proved for problems that have none.
+  // This is only proved for an `apply` that's repeatable, which makes the same solutions again.
   claim succeeds
 
   claim if succeeds { @calls_for(result) }

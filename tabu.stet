@@ -169,37 +169,46 @@ pub fn improve<P: Problem>(
     }
   }
 
+  // The ending is true, and it stops on the first step that meets the target.
   claim if succeeds {
     (result.ending == :reached_target)
-      == (options.target is some(target) and result.best.cost <= target)
+        == (options.target is some(target) and result.best.cost <= target)
+      and (if result.ending == :reached_target { result.steps == result.best.step })
+      and (if result.ending == :out_of_steps { result.steps == max_steps })
+      and result.steps <= max_steps
+      and result.trace.size == if options.keeps_trace { result.steps } else { 0 }
   }
 
-  // It stops on the first step that meets the target.
-  claim if succeeds and result.ending == :reached_target { result.steps == result.best.step }
+  // Nothing was cheaper than the best, which is the start or has the trace's cost for its step.
+  claim if succeeds {
+    result.best.cost <= (old problem).cost(old start)
+      and (every step in result.trace { result.best.cost <= step.cost })
+      and (if result.best.step == 0 { identical(result.best.solution, old start) })
+      and if result.best.step > 0 and options.keeps_trace {
+        result.trace.get(result.best.step - 1)?.cost == result.best.cost
+      }
+  }
 
-  // The cost that it gives is the best solution's own.
+  // With cost checks, each cost that it gives is the solution's own.
   claim if succeeds and options.checks_costs {
     result.best.cost == (old problem).cost(result.best.solution)
+      and every found in result.runners_up {
+        history.has_cost(old problem, found.solution, found.cost)
+      }
   }
 
-  claim if succeeds and options.checks_costs {
-    every found in result.runners_up { history.has_cost(old problem, found.solution, found.cost) }
-  }
-
-  claim if succeeds { result.best.cost <= (old problem).cost(old start) }
+  // The runners-up are in order, and within the room and the margin.
   claim if succeeds {
-    every step in result.trace { result.best.cost <= step.cost }
-  }
-
-  // The best solution is the start, or has the cost that the trace gives for its step.
-  claim if succeeds and result.best.step == 0 { identical(result.best.solution, old start) }
-  claim if succeeds and result.best.step > 0 and options.keeps_trace {
-    result.trace.get(result.best.step - 1)?.cost == result.best.cost
-  }
-
-  claim if succeeds {
-    ranking.are_in_order(result.best, result.runners_up)
+    ranking.are_ranked(result.best, result.runners_up)
       and shortlist.keeps_limits(result.best, result.runners_up, options)
+  }
+
+  // A planner is never shown a solution past their margin, unless it's the start that they asked
+  // for. This doesn't use `keeps_limits`, so that a slip in that can't hide.
+  claim if succeeds and options.margin is some(margin) {
+    every found in result.runners_up {
+      found.cost - result.best.cost <= margin or (options.lists_start and found.step == 0)
+    }
   }
 
   // A planner who asks for their start is shown it, unless a least difference rules that out.
@@ -208,29 +217,13 @@ pub fn improve<P: Problem>(
       or any found in result.runners_up { found.step == 0 and identical(found.solution, old start) }
   }
 
+  // The alternatives are the runners-up, and a planner who turns to one never finds fewer changes
+  // than they asked for.
   claim if succeeds and options.least_difference > 0 {
     identical(result.runners_up, result.alternatives.map(other => other.found()))
-  }
-
-  // A planner who turns to an alternative never finds fewer changes than they asked for.
-  claim if succeeds {
-    every other in result.alternatives {
-      other.has.size + other.lacks.size >= options.least_difference
-    }
-  }
-
-  claim if succeeds and options.margin is some(margin) {
-    every found in result.runners_up {
-      found.cost - result.best.cost <= margin or (options.lists_start and found.step == 0)
-    }
-  }
-
-  claim if succeeds {
-    result.trace.size == if options.keeps_trace { result.steps } else { 0 }
-  }
-
-  claim if succeeds {
-    result.steps <= max_steps and (result.steps == max_steps or result.ending != :out_of_steps)
+      and every other in result.alternatives {
+        other.has.size + other.lacks.size >= options.least_difference
+      }
   }
 
   var search = Search.new(problem, start, options)
