@@ -132,7 +132,9 @@ internal fn Shortlist.list(self, problem: P, best: Best<P.Solution>) -> List<Fou
   }
 
   spec ranked_count = listed.size
-  if @options.lists_start and @is_start_apart(best.step, listed) { listed.push(@start()) }
+  if @options.lists_start and @is_start_apart(best.step, listed) and @start() is some(start) {
+    listed.push(start)
+  }
 
   if @store is :journaled(journal) {
     proof start_comes_last(@history, @best, listed, ranked_count, @options, journal.changes)
@@ -156,9 +158,10 @@ fn Shortlist.is_start_apart(self, best_step: Size, listed: [Found<P.Solution>]) 
   }
 }
 
-fn Shortlist.start(self) -> Found<P.Solution> {
+// A copy of the start, which is always there if it's to be listed.
+fn Shortlist.start(self) -> Found<P.Solution>? {
   match @store {
-    :pooled(_, start) => start else panic("the start is kept if it's to be listed")
+    :pooled(_, start) => start
     :journaled(journal) => journal.start
   }
 }
