@@ -131,13 +131,13 @@ internal fn Shortlist.list(self, problem: P, best: Best<P.Solution>) -> List<Fou
     :journaled(journal) => journal.ranked(problem, best.cost, best.step, @options, @best)
   }
 
-  spec ranked_count = listed.size
+  spec ranked = listed
   if @options.lists_start and @is_start_apart(best.step, listed) and @start() is some(start) {
     listed.push(start)
   }
 
   if @store is :journaled(journal) {
-    proof start_comes_last(@history, @best, listed, ranked_count, @options, journal.changes)
+    proof start_comes_last(@history, @best, ranked, listed, @options, journal.changes)
     proof history.visits_have_their_costs(@history, problem, @options.checks_costs)
     if @options.checks_costs { check_costs(problem, listed) }
   }
@@ -148,6 +148,14 @@ internal fn Shortlist.list(self, problem: P, best: Best<P.Solution>) -> List<Fou
 // Whether the start differs enough from the best and from each of these. It doesn't if it's one of
 // them.
 fn Shortlist.is_start_apart(self, best_step: Size, listed: [Found<P.Solution>]) -> Bool {
+  claim if @store is :journaled(journal) {
+    result
+      == (journal.changes.difference(0, best_step) >= @options.least_difference
+        and every found in listed {
+          journal.changes.difference(0, found.step) >= @options.least_difference
+        })
+  }
+
   match @store {
     :pooled(_, _) => best_step != 0 and listed.all(found => found.step != 0)
     :journaled(journal) => {
@@ -186,19 +194,31 @@ internal fn Shortlist.compare(
   claim if @options.least_difference > 0 { @has_differences(result) }
 
   var others = List<Alternative<P.Solution, P.Feature>>()
-  for Found { solution, cost, step } in take listed {
-    (has, lacks) = (@only_in(step, best_step), @only_in(best_step, step))
+  for at, Found { solution, cost, step } in take listed {
+    invariant identical(others.map(other => other.found()), (old listed)[..at])
+    invariant if @options.least_difference > 0 { @has_differences(others) }
+
+    (has, lacks) = @differences(step, best_step)
     others.push(Alternative { solution, cost, step, has, lacks })
   }
 
   others
 }
 
-// The features that one step's solution has and another's lacks. A pool doesn't know them.
-fn Shortlist.only_in(self, step: Size, other: Size) -> List<P.Feature> {
+// What this step's solution has and the best lacks, and the reverse. A pool doesn't know them.
+fn Shortlist.differences(self, step: Size, best_step: Size) -> (List<P.Feature>, List<P.Feature>) {
+  claim if @store is :journaled(journal) {
+    @history.has_only(step, best_step, result.0)
+      and @history.has_only(best_step, step, result.1)
+      and result.0.size + result.1.size == journal.changes.difference(step, best_step)
+  }
+
   match @store {
-    :pooled(_, _) => []
-    :journaled(journal) => journal.changes.only_in(step, other)
+    :pooled(_, _) => ([], [])
+    :journaled(journal) => {
+      proof changes.counts_both_ways(journal.changes, step, best_step)
+      (journal.changes.only_in(step, best_step), journal.changes.only_in(best_step, step))
+    }
   }
 }
 

@@ -7,21 +7,17 @@ part of shortlist
 proof fn start_comes_last<P: Problem>(
   story: History<P>,
   best: Found<P.Solution>,
+  ranked: [Found<P.Solution>],
   runners_up: [Found<P.Solution>],
-  ranked_count: Int,
   options: Options,
   changes: Changes<P.Feature>,
 ) {
-  require 0 <= ranked_count <= runners_up.size
-
-  spec ranked = runners_up[..ranked_count]
-
   require story.start.step == 0 and story.has_best(best) and options.least_difference > 0
   require story.has_ranked(best, ranked, options, changes)
   require if history.owes_start<P>(best, ranked, options, changes) {
-    runners_up.size == ranked_count + 1 and identical(runners_up[ranked_count], story.start)
+    identical(runners_up, ranked + [story.start])
   } else {
-    runners_up.size == ranked_count
+    identical(runners_up, ranked)
   }
 
   claim story.has_runners_up(best, runners_up, options, changes)
