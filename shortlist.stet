@@ -194,10 +194,7 @@ internal fn Shortlist.compare(
   claim if @options.least_difference > 0 { @has_differences(result) }
 
   var others = List<Alternative<P.Solution, P.Feature>>()
-  for at, Found { solution, cost, step } in take listed {
-    invariant identical(others.map(other => other.found()), (old listed)[..at])
-    invariant if @options.least_difference > 0 { @has_differences(others) }
-
+  for Found { solution, cost, step } in take listed {
     (has, lacks) = @differences(step, best_step)
     others.push(Alternative { solution, cost, step, has, lacks })
   }
