@@ -1,12 +1,23 @@
 # tabu
 
-Tabu search, as a package for Stet programs. Give it a solution and the small changes that can be
-made to it, and it looks for a cheaper one. On each step it takes the best available move, even one
-that goes uphill, and forbids undoing it for a while, so it climbs out of dead ends without circling.
-It lengthens the bans when states repeat, and steers toward rarely used features when progress stalls.
+This package does tabu search for Stet programs. Use it when you have a workable plan, such as a timetable
+or a delivery round, and simple improvement keeps getting stuck. You describe the small changes that can be
+made to the plan, and it looks for a cheaper one.
 
-Add it to your program with `stet add DIR acme/tabu`, where DIR is this folder and `acme` is any scope
-that you like. It needs no permissions.
+On each step it takes the best available move, even one that goes uphill, and forbids undoing that for a
+while, so it climbs out of dead ends without circling. It returns the best solution that it visited, some
+runners-up and a trace of its decisions. It needs no permissions.
+
+## Try it
+
+Run these in an empty folder, where DIR is the path of this package. `acme` can be any scope that you like.
+
+```sh
+stet new . tool empty
+stet add DIR acme/tabu
+```
+
+Replace src/main.stet with this program, which shares six jobs between two people.
 
 ```stet
 import acme/tabu { Moves, Problem }
@@ -51,128 +62,63 @@ fn main() {
 }
 ```
 
-demo/ plans a round of 60 deliveries, and shows three alternatives to it. Build it with
-`stet build demo/main.stet -o tmp/demo`, and run `tmp/demo`.
+Then run `stet run src/main.stet`. It prints:
 
-## Describing a problem
-
-- **A cost** is an Int, and lower is better. Count in cents or meters, and negate a score. A move's
-  `delta` is the cost after it minus the cost before.
-- **A feature** is one thing that a solution may have, such as a road on a route or `(nurse, shift)`.
-  It can be any type that a Map's key can. List all that a move adds and removes, since they're how
-  the search knows a move's reverse. Two solutions with the same features and the same cost count as
-  one state, and only the first is kept. Nothing checks the features. If moves leave some out, the
-  search can circle, or list one solution as several runners-up.
-- **Steering heads for what a move adds,** and only looks at what it removes if it adds nothing. So with
-  features like the ones above, it also tries taking a job from Ann.
-- **A move has to do the same thing to the same solution every time,** if you set a least difference. The
-  runners-up are then made by applying the moves again from the start. To choose at random, do it in
-  `offer_moves`, and put what you chose in the move. With `checks_costs`, a runner-up that comes out with
-  another cost is an error. **A wrong solution with the right cost still goes unnoticed.**
-- **Offer only the moves that are legal,** or make the cost say how bad an illegal solution is.
-- In a hot loop, `if not moves.could_win(delta) { continue }` saves working out the features of a move
-  that would lose anyway. It doesn't change the search.
-
-## What you get
-
-`improve` returns an `Outcome`:
-
-| Field | What it holds |
-|-|-|
-| `best` | The cheapest `solution` visited, its `cost`, and the `step` that reached it. The start is step 0. |
-| `runners_up` | The next cheapest states that the margin and the least difference allow, in the same form, cheapest first. `lists_start` may add the start at the end. |
-| `alternatives` | With a least difference, the same runners-up, each with what it `has` and `lacks` next to the best. Otherwise it's empty. |
-| `trace` | A `Step` for each move: what it changed, why it could be taken, and when its bans end. |
-| `steps`, `ending` | How many steps it took, and why it stopped: `:out_of_steps`, `:reached_target` or `:no_moves`. |
-
-It fails with `:wrong_delta` if a move that it takes doesn't change the cost by its delta, and with
-`:cost_overflow` if the cost leaves an Int's range. With a least difference, it fails with
-`:wrong_runner_up(step, listed, actual)` for the first runner-up in the list that doesn't have its listed
-cost when it's made again. Turning `checks_costs` off leaves only the check for overflow.
-
-To watch a search or stop it by the clock, make a `Search`. `run(n)` takes up to n more steps, and
-`step()` takes one and returns it, even past the target. Between calls you can read `current`, `cost`,
-`steps`, `trace`, `best()` and `runners_up()`. The last two work with any options, and make a copy each time.
-`alternatives()` gives the same runners-up with what each `has` and `lacks`. Without a least difference,
-those two aren't known, and are empty. With one, both calls can fail with `:wrong_runner_up`. That leaves
-the search as it was, so you can catch it, take more steps and ask for the best.
-
-```stet
-var search = tabu.Search.new(jobs, start)
-deadline = Clock.monotonic() + 100ms
-while Clock.monotonic() < deadline and search.run(100) == :out_of_steps {}
-Console.print("{search.best().cost} after {search.steps} steps")
+```text
+step 1: 0 makes the cost 24, its bans end on step 9
+step 2: 1 makes the cost 6, its bans end on step 10
+step 3: 5 makes the cost 2, its bans end on step 11
+step 4: 4 makes the cost 14, its bans end on step 12
+step 5: 3 makes the cost 28, its bans end on step 13
+step 6: 2 makes the cost 44, its bans end on step 14
+step 7: 0 makes the cost 24, forbidden like every other move, its bans end on step 15
+step 8: 1 makes the cost 6, forbidden like every other move, its bans end on step 16
+step 9: 5 makes the cost 2, forbidden like every other move, its bans end on step 17
+step 10: 4 makes the cost 14, forbidden like every other move, its bans end on step 18
+step 11: 1 makes the cost 4, forbidden like every other move, its bans end on step 19
+step 12: 3 makes the cost 10, forbidden like every other move, its bans end on step 20
+step 13: 4 makes the cost 2, forbidden like every other move, its bans end on step 21
+step 14: 2 makes the cost 14, its bans end on step 22
+step 15: 3 makes the cost 0, forbidden but a new best, its bans end on step 23
+The gap is 0 hours if Ann has [false, true, false, true, true, false]
 ```
 
-## Runners-up that are real alternatives
+[GUIDE.md](GUIDE.md) goes on from this program. It shows how to pause a search and how to get runners-up that
+are real alternatives, and it gives the prices in time and memory. For a larger example, demo/ plans a round
+of 60 deliveries. In this folder, run `stet build demo/main.stet -o tmp/demo` and then `tmp/demo`.
 
-Left alone, the runners-up are mostly the best solution with a small slip in it. To get ones that are
-worth turning to, set a least difference, and a margin if there's a limit to what you'd pay.
+## What you supply, and what you get
 
-```stet
-options = tabu.Options { max_runners_up: 3, least_difference: 4, margin: 10 }
-outcome = tabu.improve(jobs, start, max_steps: 100, options)
-for other in outcome.alternatives {
-  extra = other.cost - outcome.best.cost
-  Console.print("For {extra} more, Ann takes {other.has} and gives up {other.lacks}")
-}
-```
+- **A cost** is an Int, and lower is better. A move's `delta` is the cost after it minus the cost before.
+- **A feature** is one thing that a solution may have, such as a road on a route or `(nurse, shift)`. It can
+  be any type that a Map's key can. Each move lists all the features that it adds and removes, since they're
+  how the search knows its reverse.
+- **A state** is a solution's features and its cost. Of solutions in the same state, only the first is kept.
 
-The difference between two solutions is the number of features that one has and the other lacks, counted
-both ways and once for each copy. The candidates are the start and each solution that isn't a repeat, by
-cost and then by step. The first is the best, and a later one is a runner-up if it's within the margin and
-differs enough from the best and from every runner-up before it. That's judged over the whole search so
-far, so a paused search's runners-up may go and come back. Neither option changes a step, or the best.
-
-- **To choose the least difference,** ask how many things have to change before you'd call it another
-  plan, and count the features that makes. Moving an exam or swapping a road removes one and adds one, so
-  "10 other roads" is 20. Go well above what one move changes, or the best's neighbors still get in. A
-  fifth of the plan is a fair first try. If too few are listed, lower it or search for longer, since only
-  solutions that the search visited can be listed.
-- **To choose the margin,** ask how much more you'd pay for another plan, in your cost's own units. It's
-  an amount and not a percentage, so for 5%, take that of a short search's best cost. Try without one
-  first, and look at the extra costs. With a large least difference and no margin, the list may end with
-  poor solutions from the first steps. A margin of 0 keeps only ties, and a negative one keeps nothing.
-
-## Keeping your start on the list
-
-After a good search, the start has usually dropped off the list. If it's the plan that's in use today, set
-`lists_start`, and you can say what it costs to stay as you are, and what would have to change.
-
-```stet
-options = tabu.Options { max_runners_up: 3, least_difference: 1, lists_start: true }
-outcome = tabu.improve(jobs, start, max_steps: 100, options)
-if outcome.alternatives.first_where(other => other.step == 0) is some(today) {
-  Console.print("Staying as we are costs {today.cost - outcome.best.cost} more")
-  Console.print("To change, Ann takes {today.lacks} and gives up {today.has}")
-}
-```
-
-- The start is the runner-up whose `step` is 0. If it's the best, or a runner-up already, nothing changes.
-- Otherwise it comes last, even if the list is full or it's past the margin, so the list may be one longer
-  than `max_runners_up`. The other runners-up, the best and the steps are as they'd be without it.
-- **It still has to meet the least difference.** A start that's nearer than that to the best, or to a
-  runner-up, isn't added. With a least difference of 0, it's always there.
-- Like any runner-up, it only says what it `has` and `lacks` if there's a least difference. One of 1 is
-  enough, and only leaves the start out if a listed solution has just the same features.
-- It works on a paused search, and without the trace or cost checks. It keeps a copy of the start.
+`improve` returns an `Outcome`. Its `best` has the cheapest `solution` that was visited, its `cost`, and the
+`step` that reached it, where the start is step 0. Its `runners_up` are the next cheapest states in the same
+form, and its `trace` has a `Step` for each move. It fails if a move that it takes has the wrong delta or
+overflows the cost. GUIDE.md lists every field and every error.
 
 ## How it decides
 
 A move on step 10 with a tenure of 7 bans removing what it added, and adding what it removed, on steps
-11 to 17. A move that makes any banned change is forbidden. So is one that changes neither the cost nor
-the features, such as swapping two people on the same team. A move that changes the cost but lists no
-features bans nothing, and is forbidden just if it leads to a state that's been visited. Each step takes:
+11 to 17. A move is **forbidden** if it makes a banned change, or changes neither the cost nor the features, or
+lists no features and leads to a state that's been visited.
 
-1. the cheapest move, forbidden or not, if that beats the best cost so far;
-2. or else the cheapest move that's allowed. While steering, it's the allowed move that adds the
-   feature which the solution has had for the fewest steps, and cost only settles ties. A move that only
-   removes competes by the one of its features that the solution has lacked for the fewest steps, and one
-   that lists no features comes last;
-3. or, if every move is forbidden, the best of those that lead to a new state. If none does, it's the
+1. A step takes the cheapest move, forbidden or not, if that beats the best cost so far.
+2. Otherwise it takes the cheapest move that's allowed. But when progress has stalled, it steers: it takes the
+   allowed move that adds the feature which the solution has had for the fewest steps, and cost only settles
+   ties. A move that only removes competes by the one of its features that the solution has lacked for the
+   fewest steps, and a move that lists no features comes last.
+3. If every move is forbidden, it takes the best of those that lead to a new state. If none does, it takes the
    one whose state was visited longest ago.
 
 Ties go to the move that was offered first, so the same input always gives the same search.
+
+The runners-up are judged over the whole search so far, so those of a paused search may go and come back.
+The **difference** between two solutions is the number of features that one has and the other lacks, counted
+both ways and once for each copy.
 
 | Option | Default | What it does |
 |-|-|-|
@@ -189,34 +135,25 @@ Ties go to the move that was offered first, so the same input always gives the s
 | `keeps_trace` | true | Turn it off to save memory on a very long search. |
 | `checks_costs` | true | Checks each step's delta, with a copy of the solution and a call of `cost`. With a least difference, it also calls `cost` on each runner-up. |
 
-Unless a solution is large, nearly all of the time goes on looking at moves. bench/ runs the demo's problem
-with 1,000 stops, or half a million moves a step, at about 12 ns a move. With 30 stops, where far more of the
-moves are forbidden, it's about 60 ns. Memory grows with the steps and not with the moves: a million steps take
-about 200 MB with the trace. Two things grow by the square: a very large pool (200,000 runners-up add 10 to
-30 s), and a move that lists thousands of unchanged features as both added and removed. So list only what changes.
+## Limits
 
-**A large solution** costs the time of a copy:
-
-- on each step, unless you turn `checks_costs` off;
-- when a run of new bests ends, or the first step doesn't beat the start;
-- each time that you ask for the best;
-- for each runner-up that's kept without a least difference, even if it's crowded out later. A best that's
-  beaten becomes one, so that's usually a copy for each new best.
-
-So turn `checks_costs` off, and either set `max_runners_up` to 0 or set a least difference. The steps in a
-run of new bests then take no longer for a large solution than for a small one: 100,000 of them take about
-0.2 s on a list of 100,000 named pupils. Where such runs end every 20 steps or so, the copies make that 8 s.
-
-With a least difference, the search keeps its start and each move with its features, which is about 100
-bytes a step for the demo's problem. Asking for the runners-up takes a pass over all the steps for each one
-that's listed, and then applies the moves once more, up to the latest of them. Ten take under half a second
-after a million steps of bench/ or test/, and longer if `apply` is slow. A thousand take about 20 s. So
-don't ask on every step of a long search.
+- Nothing checks the features. If moves leave some out, the search can circle, or list one solution as several
+  runners-up.
+- With a least difference, the search keeps its moves and not its solutions, and makes the runners-up by
+  applying the moves again. So `apply` has to be repeatable: it has to do the same thing to the same solution
+  every time. With `checks_costs`, a runner-up that comes out with another cost is an error, but **a wrong
+  solution with the right cost goes unnoticed.**
+- The search may never leave a circle that's longer than the longest tenure, or one where two solutions have
+  the same features and cost.
+- States are compared by a 64-bit fingerprint and their cost, so there's a tiny chance that a new solution is
+  taken for an earlier one of the same cost. Copies of a feature make that no likelier. If it happens, that
+  solution is missing from the runners-up, the trace calls it a repeat, and the bans get longer. The best is
+  still the best one visited.
 
 ## What's proved
 
 These hold on every step of a search of any length, whether you call `improve`, `run` or `step`, and
-whether or not it keeps its trace. history.stet, pool.stet and changes.stet state most of them.
+whether or not it keeps its trace. history.stet, shortlist.stet and pool.stet state most of them.
 
 **The steps**
 
@@ -257,33 +194,30 @@ whether or not it keeps its trace. history.stet, pool.stet and changes.stet stat
 - Any two of the best and the runners-up differ by at least the least difference. If that's 1 or more,
   each runner-up's `has` and `lacks` are exact, counting each copy of a feature.
 
-**Marking repeats isn't proved.** States are compared by a 64-bit fingerprint and their cost, so there's a
-tiny chance that a new solution is taken for an earlier one of the same cost. Copies of a feature make that
-no likelier. If it happens, that solution is missing from the runners-up, the trace calls it a repeat, and the
-bans get longer. The best is still the best one visited.
-
 **Where the proofs stop.** The package works with any types, but the proofs are checked for the demo's
 problem and for any graph whose costs, deltas and features are Ints (proved.stet). Neither has effects, such
 as choosing its moves at random. The proofs don't rule out a panic. They take on trust the features that your
 moves list, the deltas of moves that aren't taken, and that your `apply` does the same thing when a runner-up
 is made again.
 
-**Checked as it runs:** that each visited solution, and so the best one, really has the cost that its deltas
-add up to, and that each runner-up that's made again has its listed cost, unless you turn `checks_costs` off.
+## What's only checked or tested
 
-**Only tested,** mostly against a slow model that keeps every ban and solution, for up to 3,000 steps. Its
-problems include moves that both add and remove a feature, and solutions that have the same features.
+Unless you turn `checks_costs` off, the search checks as it runs that each visited solution, and so the best
+one, has the cost that its deltas add up to, and that each runner-up that's made again has its listed cost.
 
-- Which states count as visited, and so which steps are marked as repeats, which moves without features are
-  forbidden, and that the runners-up hold no state twice and miss none. Repeats are also tested with copies
-  of thousands of features.
-- That the least difference, the margin and `lists_start` change no step, nor the best solution, and that
-  a search with `lists_start` lists all that the same search without it does, in the same order.
-- That it gets out of circles: it reaches every state of small problems, even where moves list no features.
-  It may never leave a circle that's longer than the longest tenure, or one where two solutions have the
-  same features and cost.
-- Moves with a random part: that the best is the very solution that was cheapest, that every solution which
-  comes back has its cost, and which error is given.
-- That a run of new bests takes no longer for a large solution. The scripts in test/ time it.
-- Counting the steps with and without each feature, when steering starts and stops, and how the tenure shrinks.
-- Which move is taken when all are forbidden, and which when several tie.
+The rest is only tested, mostly against a slow model that keeps every ban and solution, for up to 3,000 steps.
+Its problems include moves that both add and remove a feature, and solutions that have the same features.
+
+- Tests check which states count as visited. That decides which steps are marked as repeats, which moves
+  without features are forbidden, and that the runners-up hold no state twice and miss none. Repeats are also
+  tested with copies of thousands of features.
+- The least difference, the margin and `lists_start` change no step, nor the best solution. A search with
+  `lists_start` lists all that the same search without it does, in the same order.
+- The search gets out of circles: it reaches every state of small problems, even where moves list no features.
+- When moves have a random part, the best is still the very solution that was cheapest, and every solution that
+  comes back has its cost, or else the right error is given.
+- A run of new bests takes no longer for a large solution. The scripts in test/ time it.
+- Tests also check the counts that steering goes by, when it starts and stops, how the tenure shrinks, and which
+  move is taken when all are forbidden or several tie.
+
+To check all of this yourself, run `stet prove` and then `stet test --scripts` in this folder.
